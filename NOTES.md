@@ -1,0 +1,15 @@
+# Notes
+
+## Open questions
+- Should a sequence be saved to a file? SPEC.md only speaks of building and reading one, so it lives
+  in memory, and there's no byte format to keep stable.
+- SPEC.md doesn't say how wide the integers are. A sequence holds any Int, negative ones too, so a
+  u64 from 2^63 up has to be shifted into that range by the caller.
+
+## Rules that must always hold
+1. I get back exactly the values that I put in, each at its own index, repeats included.
+2. A search gives me the first value at or above my target, and finds nothing only if there's none.
+3. Input that ever decreases is refused, and I'm told the position. No other input is refused.
+4. A cursor never moves backward, and a skip never passes the value that I asked for.
+5. Each partition uses the smallest form that can hold it exactly.
+6. Dense and sparse stretches each stay small, even when they're in the same sequence.
