@@ -1,0 +1,50 @@
+test "fields read back as they were written" (fields: List<(Width, u64)>) {
+  var bits = BitString.new()
+  for (width, number) in fields {
+    bits.add_zeros(width)
+    bits.write_field(bits.size - width, width, number)
+  }
+
+  var at = 0
+  for (width, number) in fields {
+    expect bits.field(at, width) == number % (u64(1) << width)
+    at += width
+  }
+}
+
+test "a field of ones leaves its neighbors alone, wherever it starts" {
+  for at in 0..=64 {
+    for width in 0..64 {
+      var bits = BitString.new()
+      bits.add_zeros(192)
+      bits.write_field(at, width, u64.max_value())
+      expect bits.count_ones(at, at + width) == width and bits.count_ones(0, 192) == width
+    }
+  }
+}
+
+test "searches and counts agree with a list of Bools" (words: [u64; 3], start: u8) {
+  plain = List.filled_by(192, at => (words[at / 64] >> (at % 64)) & 1 == 1)
+  var bits = BitString.new()
+  bits.add_zeros(plain.size)
+  for at, is_one in plain {
+    if is_one { bits.set(at) }
+  }
+
+  var ones = 0, zeros = 0
+  for at in Int(start)..plain.size {
+    if plain[at] {
+      expect bits.find_one(start, ones) == at
+      ones += 1
+    } else {
+      expect bits.find_zero(start, zeros) == at
+      zeros += 1
+    }
+
+    expect bits.count_ones(start, at + 1) == ones
+  }
+}
+
+test "every one of a full word is found" {
+  for skipped in 0..64 { expect find_one_in_word(u64.max_value(), skipped) == skipped }
+}
