@@ -1,7 +1,7 @@
 // A growable string of bits, which can be read as packed fields or searched for its ones and zeros.
 
 // How many bits a field has.
-pub type Width = Int where 0 <= it < 64
+pub type Width = u8 where it < 64
 
 // Bit 0 is the lowest bit of the first word. There's always a spare word after the one that holds
 // position `size`, so a field can be read or written as two words with no test for the end.
@@ -64,9 +64,9 @@ inline fn BitString.find_bit(self, start: Size, skipped: Size, flip: u64) -> Siz
 
 // Counts the ones from `start` up to `end`.
 pub inline fn BitString.count_ones(self, start: Size, end: Size) -> Size {
-  var count = -lowest_bits(@words[start / 64], start % 64).count_ones()
+  var count = -lowest_bits(@words[start / 64], u8(start % 64)).count_ones()
   for index in start / 64..end / 64 { count += @words[index].count_ones() }
-  count + lowest_bits(@words[end / 64], end % 64).count_ones()
+  count + lowest_bits(@words[end / 64], u8(end % 64)).count_ones()
 }
 
 pub inline fn lowest_bits(number: u64, width: Width) -> u64 { number & ((u64(1) << width) - 1) }

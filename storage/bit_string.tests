@@ -17,7 +17,7 @@ test "a field of ones leaves its neighbors alone, wherever it starts" {
     for width in 0..64 {
       var bits = BitString.new()
       bits.add_zeros(192)
-      bits.write_field(at, width, u64.max_value())
+      bits.write_field(at, u8(width), u64.max_value())
       expect bits.count_ones(at, at + width) == width and bits.count_ones(0, 192) == width
     }
   }
