@@ -1,0 +1,158 @@
+// Encodes the partitions of a sequence one after another, and reads a value back out of one.
+//
+// A bitmap and the high bits of an Elias-Fano form both have a one for each value, so they share
+// the code that finds it. Here both are called the partition's marks. A value's rank is its index
+// within the partition, and its position is where its one is among the marks.
+
+import ./bit_string { BitString, Width }
+import ./forms { Form, Shape, max_count, smallest_encoding }
+
+// A search of the marks starts from the nearest of these ranks, whose positions are in the header.
+const landmark_spacing = 256
+const landmark_count = max_count / landmark_spacing - 1
+
+// A partition has at most four marks for each value, so this is beyond all of them.
+const no_landmark: u16 = 0xffff
+
+// What a Header takes in memory.
+pub const header_bytes = 32
+
+// A partition ends where the next one starts, both among the values and among the bits.
+pub type Header {
+  pub readonly first: Int,
+  pub readonly start: Size,
+  bits_at: Size,
+  landmarks: [u16; landmark_count],
+  form: Form,
+}
+
+// The size is the number of values in all of the partitions.
+pub type Partitions {
+  pub readonly headers: List<Header>,
+  pub readonly bits: BitString,
+  pub readonly size: Size,
+}
+
+// A header, along with what follows from it and from the next one.
+pub data Partition {
+  first: Int,
+  start: Size,
+  count: Size,
+  form: Form,
+  low_width: Width,
+  lows_at: Size,
+  marks_at: Size,
+  end_at: Size,
+  landmarks: [u16; landmark_count],
+}
+
+// Where a value is within its partition. A run has no marks, so there the position is the rank.
+pub data Spot { rank: Size, position: Size }
+
+pub fn Partitions.new() -> Partitions { Partitions { headers: [], bits: BitString.new(), size: 0 } }
+
+// Adds a partition in its smallest form. The values mustn't decrease, or be below the earlier ones.
+pub fn Partitions.add(edit self, values: [Int]) {
+  require 1 <= values.size <= max_count
+  claim @size == old @size + values.size
+
+  encoding = smallest_encoding(shape_of(values))
+  bits_at = @bits.size
+  @bits.add_zeros(encoding.bits)
+  landmarks = write_values(edit @bits, bits_at, encoding.form, values)
+  @headers.push(Header { first: values[0], start: @size, bits_at, landmarks, form: encoding.form })
+  @size += values.size
+}
+
+fn shape_of(values: [Int]) -> Shape {
+  require 1 <= values.size <= max_count
+
+  var repeats = 0
+  for i in 1..values.size { repeats += Int(values[i] == values[i - 1]) }
+  span = distance(values[0], values[values.size - 1])
+  Shape { count: values.size, span, has_repeats: repeats > 0 }
+}
+
+// Writes a partition's low bits and marks over zeros, and returns its landmarks.
+fn write_values(
+  edit bits: BitString,
+  at: Size,
+  form: Form,
+  values: [Int],
+) -> [u16; landmark_count] {
+  var landmarks = [no_landmark; landmark_count]
+  if form is :run { return landmarks }
+
+  low_width = low_width_of(form)
+  marks_at = at + values.size * low_width
+  for rank, value in values {
+    offset = distance(values[0], value)
+    position = Int(offset >> low_width) + (if form is :bitmap { 0 } else { rank })
+    bits.write_field(at + rank * low_width, low_width, offset)
+    bits.set(marks_at + position)
+    if rank > 0 and rank % landmark_spacing == 0 {
+      landmarks[rank / landmark_spacing - 1] = u16(position)
+    }
+  }
+
+  landmarks
+}
+
+inline fn low_width_of(form: Form) -> Width {
+  if form is :elias_fano(width) { width } else { 0 }
+}
+
+// Returns how far one Int is above another, which may be too far for an Int.
+pub inline fn distance(low: Int, high: Int) -> u64 {
+  claim if low <= high { result == high - low }
+
+  u64.wrap(high) -% u64.wrap(low)
+}
+
+pub fn Partitions.shrink_to_fit(edit self) {
+  @headers.shrink_to_fit()
+  @bits.shrink_to_fit()
+}
+
+pub fn Partitions.size_in_bytes(self) -> Int {
+  @headers.size * header_bytes + @bits.size_in_bytes()
+}
+
+pub inline fn Partitions.open(self, number: Size) -> Partition {
+  Header { first, start, bits_at, landmarks, form } = @headers[number]
+  (end, end_at) = if @headers.get(number + 1) is some(next) {
+    (next.start, next.bits_at)
+  } else {
+    (@size, @bits.size)
+  }
+
+  count = end - start
+  low_width = low_width_of(form)
+  marks_at = bits_at + count * low_width
+  Partition { first, start, count, form, low_width, lows_at: bits_at, marks_at, end_at, landmarks }
+}
+
+pub inline fn Partition.spot_of_rank(self, bits: BitString, rank: Size) -> Spot {
+  claim result.rank == rank
+
+  if @form is :run { return Spot { rank, position: rank } }
+
+  passed = rank / landmark_spacing
+  landmark = if passed == 0 { 0 } else { Int(@landmarks[passed - 1]) }
+  Spot { rank, position: bits.find_one(@marks_at + landmark, rank % landmark_spacing) - @marks_at }
+}
+
+pub inline fn Partition.value_at(self, bits: BitString, spot: Spot) -> Int {
+  offset = if @form is :elias_fano(_) {
+    (u64(spot.position - spot.rank) <<% @low_width) | @low_bits(bits, spot.rank)
+  } else {
+    u64(spot.position)
+  }
+
+  // This undoes `distance`.
+  @first +% Int.wrap(offset)
+}
+
+inline fn Partition.low_bits(self, bits: BitString, rank: Size) -> u64 {
+  bits.field(@lows_at + rank * @low_width, @low_width)
+}

@@ -1,0 +1,48 @@
+fn partition_of(values: [Int]) -> Partitions {
+  var partitions = Partitions.new()
+  partitions.add(values)
+  partitions
+}
+
+fn Partitions.bit_text(self) -> Text {
+  List.filled_by(@bits.size, at => "{@bits.field(at, 1)}").join("")
+}
+
+fn Partitions.values_in(self, number: Size) -> List<Int> {
+  partition = @open(number)
+  List.filled_by(partition.count, rank => {
+    partition.value_at(@bits, partition.spot_of_rank(@bits, rank))
+  })
+}
+
+test "the three forms, worked by hand" {
+  expect partition_of([7, 8, 9]).bit_text() == ""
+  expect partition_of([7, 8, 10, 13]).bit_text() == "1101001"
+
+  // The offsets 0, 5, 5 and 30 have the low bits 0, 1, 1 and 2, and the high bits 0, 1, 1 and 7.
+  expect partition_of([100, 105, 105, 130]).bit_text() == "00" + "10" + "10" + "01" + "10110000001"
+}
+
+test "a partition gives back its values" (numbers: List<Int>) {
+  values = numbers.first_items(max_count).sorted()
+  if not values.is_empty() { expect partition_of(values).values_in(0) == values }
+}
+
+test "neighbors in every form give back their values, on both sides of each landmark" {
+  count = each(1, 2, 255, 256, 257, 513, 769, max_count)
+  stretches = [
+    List.filled_by(count, i => i),
+    List.filled_by(count, i => 2000 + i * 7 / 2),
+    List.filled_by(count, i => 9000 + i / 3),
+    List.filled_by(count, i => 10_000 + i * i * i),
+  ]
+
+  var partitions = Partitions.new()
+  for values in stretches { partitions.add(values) }
+  for number, values in stretches { expect partitions.values_in(number) == values }
+}
+
+test "a partition can span every Int" {
+  values = [Int.min_value(), -1, 0, Int.max_value()]
+  expect partition_of(values).values_in(0) == values
+}
