@@ -9,10 +9,13 @@ pub module
 part builder
 
 import ./storage/forms { max_count }
-import ./storage/partitions { Partitions }
+import ./storage/partitions { Partitions, first_spot }
 
 // Integers that never decrease. Make one with `Sequence.of` or a Builder. It can't be changed.
 pub type Sequence { partitions: Partitions }
+
+// A value, and where it is in its sequence.
+pub data Entry { index: Size, value: Int }
 
 pub fn Sequence.of(values: [Int]) -> Sequence fails Decrease {
   claim fails == not values.is_sorted()
@@ -50,6 +53,26 @@ pub fn Sequence.get(self, index: Int) -> Int? {
   partition = @partitions.open(@partition_of_index(index))
   spot = partition.spot_of_rank(@partitions.bits, index - partition.start)
   partition.value_at(@partitions.bits, spot)
+}
+
+// Finds the first value at or above the target. If that value is repeated, this is its first index.
+pub fn Sequence.successor(self, target: Int) -> Entry? {
+  // A partition that starts with the target may not have its first copy, so look in the one before.
+  below = @partitions_starting_below(target)
+  if below > 0 {
+    partition = @partitions.open(below - 1)
+    if partition.seek(@partitions.bits, first_spot, target) is some(spot) {
+      value = partition.value_at(@partitions.bits, spot)
+      return Entry { index: partition.start + spot.rank, value }
+    }
+  }
+
+  next = try @partitions.headers.get(below)
+  Entry { index: next.start, value: next.first }
+}
+
+inline fn Sequence.partitions_starting_below(self, target: Int) -> Size {
+  @partitions.headers.partition_point(header => header.first < target)
 }
 
 inline fn Sequence.partition_of_index(self, index: Size) -> Size {

@@ -4,7 +4,7 @@
 // the code that finds it. Here both are called the partition's marks. A value's rank is its index
 // within the partition, and its position is where its one is among the marks.
 
-import ./bit_string { BitString, Width }
+import ./bit_string { BitString, Width, lowest_bits }
 import ./forms { Form, Shape, max_count, smallest_encoding }
 
 // A search of the marks starts from the nearest of these ranks, whose positions are in the header.
@@ -48,6 +48,9 @@ pub data Partition {
 
 // Where a value is within its partition. A run has no marks, so there the position is the rank.
 pub data Spot { rank: Size, position: Size }
+
+// The first offset is always 0, so its one is the first mark.
+pub const first_spot = Spot { rank: 0, position: 0 }
 
 pub fn Partitions.new() -> Partitions { Partitions { headers: [], bits: BitString.new(), size: 0 } }
 
@@ -155,4 +158,68 @@ pub inline fn Partition.value_at(self, bits: BitString, spot: Spot) -> Int {
 
 inline fn Partition.low_bits(self, bits: BitString, rank: Size) -> u64 {
   bits.field(@lows_at + rank * @low_width, @low_width)
+}
+
+// Finds the first value at or above the target, or none if this partition has no such value. The
+// search starts from a spot whose value is below the target.
+pub inline fn Partition.seek(self, bits: BitString, below: Spot, target: Int) -> Spot? {
+  offset = distance(@first, target)
+  match @form {
+    :run => if offset < @count { Spot { rank: Int(offset), position: Int(offset) } } else { none }
+    :bitmap => @seek_in_bitmap(bits, below, offset)
+    :elias_fano(_) => @seek_in_elias_fano(bits, below, offset)
+  }
+}
+
+inline fn Partition.seek_in_bitmap(self, bits: BitString, below: Spot, offset: u64) -> Spot? {
+  if offset >= @end_at - @marks_at { return none }
+
+  wanted = Int(offset)
+  near = @last_landmark(below, spot => spot.position <= wanted)
+  rank = near.rank + bits.count_ones(@marks_at + near.position, @marks_at + wanted)
+  Spot { rank, position: bits.find_one(@marks_at + wanted, 0) - @marks_at }
+}
+
+// The high bits of a value are the number of zeros before its one, so the values that share the
+// target's high bits are side by side. It finds them, and then searches their low bits by halves.
+inline fn Partition.seek_in_elias_fano(self, bits: BitString, below: Spot, offset: u64) -> Spot? {
+  highest = @end_at - @marks_at - @count
+  if offset >> @low_width > highest { return none }
+
+  high = Int(offset >> @low_width)
+  near = @last_landmark(below, spot => spot.position - spot.rank < high)
+  zeros_left = high - (near.position - near.rank)
+  group_at = if zeros_left == 0 {
+    @marks_at + near.position
+  } else {
+    bits.find_zero(@marks_at + near.position, zeros_left - 1) + 1
+  }
+
+  // No zero follows the last group, so looking for one would run on into the next partition.
+  group_end_at = if high == highest { @end_at } else { bits.find_zero(group_at, 0) }
+  var rank = group_at - @marks_at - high, left = group_end_at - group_at
+  low = lowest_bits(offset, @low_width)
+  while left > 0 {
+    decreases left
+
+    is_below = @low_bits(bits, rank + left / 2) < low
+    rank += Int(is_below) * (left / 2 + 1)
+    left = (left - Int(is_below)) / 2
+  }
+
+  if rank == @count { return none }
+  Spot { rank, position: bits.find_one(@marks_at + rank + high, 0) - @marks_at }
+}
+
+// Returns the last landmark that passes a test, or `earliest` if that's later or none passes.
+inline fn Partition.last_landmark(self, earliest: Spot, passes: fn(Spot) -> Bool) -> Spot {
+  var rank = earliest.rank, position = earliest.position
+  for i in 0..landmark_count {
+    spot = Spot { rank: (i + 1) * landmark_spacing, position: @landmarks[i] }
+    is_nearer = Int(passes(spot))
+    rank = max(rank, is_nearer * spot.rank)
+    position = max(position, is_nearer * spot.position)
+  }
+
+  Spot { rank, position }
 }

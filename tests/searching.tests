@@ -1,0 +1,58 @@
+import rising { Entry, Sequence }
+import ./samples { Stretch, every_texture, values_of }
+
+fn plain_successor(values: [Int], target: Int) -> Entry? {
+  index = values.partition_point(value => value < target)
+  Entry { index, value: try values.get(index) }
+}
+
+// Searches for each value, for the numbers next to it, and for the middle of each gap.
+fn expect_searches_agree(values: [Int]) {
+  sequence = Sequence.of(values)
+  var targets: List<Int> = [Int.min_value(), 0, Int.max_value()]
+  for index, value in values {
+    if index > 0 and values[index - 1] == value { continue }
+    targets.extend([value.saturating_sub(1), value, value.saturating_add(1)])
+    if index > 0 { targets.push(values[index - 1] / 2 + value / 2) }
+  }
+
+  for target in targets {
+    expect sequence.successor(target) == plain_successor(values, target)
+  }
+}
+
+test "a search finds the first value at or above its target" {
+  sequence = Sequence.of([3, 3, 8, 8, 8, 20])
+  expect sequence.successor(-5) == Entry { index: 0, value: 3 }
+  expect sequence.successor(4) == Entry { index: 2, value: 8 }
+  expect sequence.successor(8) == Entry { index: 2, value: 8 }
+  expect sequence.successor(20) == Entry { index: 5, value: 20 }
+  expect sequence.successor(21) is none
+  expect Sequence.of([]).successor(0) is none
+}
+
+test "a value that's repeated through many partitions is found at its first index" {
+  sequence = Sequence.of(List.filled_by(5000, i => i.clamp(10, 11) + Int(i == 4999)))
+  expect sequence.successor(11) == Entry { index: 11, value: 11 }
+  expect sequence.successor(12) == Entry { index: 4999, value: 12 }
+}
+
+test "searches of any Ints agree with a plain list" (numbers: List<Int>) {
+  expect_searches_agree(numbers.sorted())
+}
+
+test "searches of any density agree with a plain list" (stretches: [Stretch; 2], seed: Int) {
+  expect_searches_agree(values_of(stretches, seed))
+}
+
+test "searches of a long sequence agree with a plain list" {
+  expect_searches_agree(values_of(every_texture()))
+}
+
+test "searches agree with a plain list at both ends of Int" {
+  (low, high) = (Int.min_value(), Int.max_value())
+  expect_searches_agree([low, high])
+  expect_searches_agree([low, low, low + 1, high - 1, high, high])
+  expect_searches_agree([low, low + 1, low + 2])
+  expect_searches_agree([high - 3, high - 1, high])
+}
