@@ -6,10 +6,10 @@
 
 pub module
 
-part builder
+part builder, cursor
 
 import ./storage/forms { max_count }
-import ./storage/partitions { Partitions, first_spot }
+import ./storage/partitions { Partition, Partitions, Spot, first_spot, no_partition }
 
 // Integers that never decrease. Make one with `Sequence.of` or a Builder. It can't be changed.
 pub type Sequence { partitions: Partitions }

@@ -52,6 +52,19 @@ pub data Spot { rank: Size, position: Size }
 // The first offset is always 0, so its one is the first mark.
 pub const first_spot = Spot { rank: 0, position: 0 }
 
+// What a cursor holds if its sequence is empty.
+pub const no_partition = Partition {
+  first: 0,
+  start: 0,
+  count: 0,
+  form: :run,
+  low_width: 0,
+  lows_at: 0,
+  marks_at: 0,
+  end_at: 0,
+  landmarks: [no_landmark; landmark_count],
+}
+
 pub fn Partitions.new() -> Partitions { Partitions { headers: [], bits: BitString.new(), size: 0 } }
 
 // Adds a partition in its smallest form. The values mustn't decrease, or be below the earlier ones.
@@ -143,6 +156,13 @@ pub inline fn Partition.spot_of_rank(self, bits: BitString, rank: Size) -> Spot 
   passed = rank / landmark_spacing
   landmark = if passed == 0 { 0 } else { Int(@landmarks[passed - 1]) }
   Spot { rank, position: bits.find_one(@marks_at + landmark, rank % landmark_spacing) - @marks_at }
+}
+
+// The spot can't be the partition's last.
+pub inline fn Partition.spot_after(self, bits: BitString, spot: Spot) -> Spot {
+  rank = spot.rank + 1
+  if @form is :run { return Spot { rank, position: rank } }
+  Spot { rank, position: bits.find_one(@marks_at + spot.position + 1, 0) - @marks_at }
 }
 
 pub inline fn Partition.value_at(self, bits: BitString, spot: Spot) -> Int {
