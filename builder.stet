@@ -1,5 +1,8 @@
 part of rising
 
+// How many values a Builder collects before it chooses where to cut them.
+const batch_size = 16 * max_count
+
 // A value was below the one before it. The position counts from 0, and is the index that the value
 // would have had.
 pub data Decrease { position: Int, previous: Int, value: Int }
@@ -42,18 +45,29 @@ pub fn Builder.push(edit self, value: Int) fails Decrease {
 
   @pending.push(value)
   @last = value
-  if @pending.size == max_count { @encode_pending() }
+  if @pending.size == batch_size { @encode_all_but_last_partition() }
 }
 
 pub fn Builder.finish(take self) -> Sequence {
   claim result.size() == (old self).size()
 
-  if not @pending.is_empty() { @encode_pending() }
+  @encode_all_but_last_partition()
+  if not @pending.is_empty() { @partitions.add(@pending) }
   @partitions.shrink_to_fit()
   Sequence { partitions: @partitions }
 }
 
-fn Builder.encode_pending(edit self) {
-  @partitions.add(@pending)
-  @pending.clear()
+// The last partition stays pending, since the values that come next may belong in it.
+fn Builder.encode_all_but_last_partition(edit self) {
+  claim @size() == (old self).size() and @last == old @last
+
+  var start: Size = 0
+  for cut in choose_cuts(@pending) {
+    invariant @partitions.size == old @partitions.size + start
+
+    @partitions.add(@pending[start..cut])
+    start = cut
+  }
+
+  @pending.remove_range(0, start)
 }

@@ -8,6 +8,7 @@ pub module
 
 part builder, cursor
 
+import ./storage/cuts { choose_cuts }
 import ./storage/forms { max_count }
 import ./storage/partitions { Partition, Partitions, Spot, first_spot, no_partition }
 

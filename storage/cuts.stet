@@ -1,0 +1,105 @@
+// Chooses where partitions end, so that a dense stretch doesn't pay for the sparse one beside it.
+//
+// Trying every cut would take a thousand steps for each value. So this picks a few candidates, on a
+// regular grid and wherever the density changes, and finds the cheapest way through those, counting
+// each partition's header as well as its bits. A poor choice here can only waste space.
+
+import ./forms { Shape, max_count, smallest_encoding }
+import ./partitions { distance, header_bytes }
+
+const grid_spacing = 64
+
+// How many gaps on each side a gap is compared with, to see if it's at the edge of a stretch.
+const neighbors = 8
+
+// Erratic gaps could make most positions look like edges, and the search slow. Partitions that are
+// shorter than this allows for would seldom pay for their headers.
+const max_edges_between_grid_lines = 8
+
+// A place where a cut could go, which is just before `values[at]`. The values from `distinct_from`
+// up to there have no repeats.
+data Candidate { at: Size, distinct_from: Size }
+
+// The cheapest way to encode all the values before a candidate. It's given by the candidate at
+// which its last partition starts.
+data Route { bits: Int, previous: Size }
+
+// Returns the index at which each partition after the first starts. The values mustn't decrease.
+pub fn choose_cuts(values: [Int]) -> List<Size> {
+  tested claim every i, cut in result { 1 <= cut - (result.get(i - 1) else 0) <= max_count }
+  tested claim values.is_empty() or 1 <= values.size - (result.last() else 0) <= max_count
+
+  candidates = find_candidates(values)
+  var routes: List<Route> = [Route { bits: 0, previous: 0 }]
+  for candidate in candidates[1..] {
+    routes.push(cheapest_route(values, candidates, routes, candidate))
+  }
+
+  var cuts = List<Size>(), number = routes[routes.size - 1].previous
+  while number > 0 {
+    decreases number
+
+    cuts.push(candidates[number].at)
+    number = routes[number].previous
+  }
+
+  cuts.reverse()
+  cuts
+}
+
+// The first candidate is at the start of the values, and the last is at their end.
+fn find_candidates(values: [Int]) -> List<Candidate> {
+  var candidates = List<Candidate>(), distinct_from: Size = 0, edges = 0
+  for at, value in values {
+    if at % grid_spacing == 0 {
+      candidates.push(Candidate { at, distinct_from })
+      edges = 0
+    } else if edges < max_edges_between_grid_lines and is_edge(values, at) {
+      candidates.push(Candidate { at, distinct_from })
+      edges += 1
+    }
+
+    if at > 0 and value == values[at - 1] { distinct_from = at }
+  }
+
+  candidates.push(Candidate { at: values.size, distinct_from })
+  candidates
+}
+
+inline fn is_edge(values: [Int], at: Size) -> Bool {
+  gap = distance(values[at - 1], values[at])
+  at > neighbors and stands_out(gap, distance(values[at - 1 - neighbors], values[at - 1]))
+    or at + neighbors < values.size
+      and stands_out(gap, distance(values[at], values[at + neighbors]))
+}
+
+// Whether a gap is wider than its neighbors on one side together, or breaks what looks like a run.
+inline fn stands_out(gap: u64, neighbors_span: u64) -> Bool {
+  gap > neighbors_span or neighbors_span == neighbors and gap != 1
+}
+
+// `routes` has a route to each candidate that comes before `end`.
+fn cheapest_route(
+  values: [Int],
+  candidates: [Candidate],
+  routes: [Route],
+  end: Candidate,
+) -> Route {
+  var best = Route { bits: Int.max_value(), previous: routes.size - 1 }
+  for previous, route in reverse routes {
+    start = candidates[previous].at
+    if end.at - start > max_count { break }
+
+    span = distance(values[start], values[end.at - 1])
+    shape = Shape { count: end.at - start, span, has_repeats: start < end.distinct_from }
+    bits = route.bits + smallest_encoding(shape).bits
+
+    // Starting further back would save one header at most, so it can't make up for more than that.
+    if bits >= best.bits { break }
+    if bits + 8 * header_bytes < best.bits {
+      best = Route { bits: bits + 8 * header_bytes, previous }
+    }
+  }
+
+  best
+}

@@ -1,0 +1,67 @@
+import /tests/samples { Stretch, Texture, values_of }
+
+fn partition_bits(values: [Int], start: Int, end: Int, has_repeats: Bool) -> Int {
+  span = u64(values[end - 1] - values[start])
+  8 * header_bytes + smallest_encoding(Shape { count: end - start, span, has_repeats }).bits
+}
+
+fn chosen_bits(values: [Int]) -> Int {
+  var bits = 0, start = 0
+  for end in choose_cuts(values) + [values.size] {
+    bits += partition_bits(values, start, end, Set.of(values[start..end]).size < end - start)
+    start = end
+  }
+
+  bits
+}
+
+// Tries every cut.
+fn fewest_bits(values: [Int]) -> Int {
+  var fewest = List.filled(values.size + 1, Int.max_value())
+  fewest[0] = 0
+  for start in 0..values.size {
+    var has_repeats = false
+    for end in start + 1..=min(start + max_count, values.size) {
+      if end - start > 1 and values[end - 1] == values[end - 2] { has_repeats = true }
+      fewest[end] =
+        min(fewest[end], fewest[start] + partition_bits(values, start, end, has_repeats))
+    }
+  }
+
+  fewest[values.size]
+}
+
+test "the cuts fall exactly where a run meets sparse values" {
+  values = values_of([
+    Stretch { texture: :huge_gaps, length: 101 },
+    Stretch { texture: :run, length: 500 },
+    Stretch { texture: :huge_gaps, length: 77 },
+  ])
+
+  // The last of the first sparse values is also the start of the run.
+  expect choose_cuts(values) == [100, 601]
+}
+
+test "values of one density aren't cut more than they have to be" {
+  expect choose_cuts(List.filled_by(3 * max_count, i => 1000 * i)).size == 2
+}
+
+test "the cuts come within 5% of the best that are possible" {
+  stretches = [
+    Stretch { texture: each(Texture.all), length: 700 },
+    Stretch { texture: each(Texture.all), length: 500 },
+  ]
+
+  values = values_of(stretches)
+  expect 100 * chosen_bits(values) <= 105 * fewest_bits(values)
+}
+
+test "the cuts are never worse than cutting at fixed sizes" (stretches: [Stretch; 3], seed: Int) {
+  values = values_of(stretches, seed)
+  var fixed_bits = 0
+  for chunk in values.chunks(max_count) {
+    fixed_bits += partition_bits(chunk, 0, chunk.size, Set.of(chunk).size < chunk.size)
+  }
+
+  expect chosen_bits(values) <= fixed_bits
+}
