@@ -8,6 +8,7 @@ pub module
 
 part builder, cursor
 
+import ./storage/bit_string
 import ./storage/cuts { choose_cuts }
 import ./storage/forms { max_count }
 import ./storage/partitions { Partition, Partitions, Spot, first_spot, no_partition }
@@ -17,6 +18,15 @@ pub type Sequence { partitions: Partitions }
 
 // A value, and where it is in its sequence.
 pub data Entry { index: Size, value: Int }
+
+// One of `:run`, `:bitmap` and `:elias_fano(low_width)`.
+pub type Form = forms.Form
+
+// A number of bits, from 0 to 63.
+pub type Width = bit_string.Width
+
+// Says how the `count` values from the index `start` are stored. The bits don't include a header.
+pub data PartitionInfo { start: Size, count: Size, form: Form, bits: Size }
 
 pub fn Sequence.of(values: [Int]) -> Sequence fails Decrease {
   claim fails == not values.is_sorted()
@@ -82,3 +92,11 @@ inline fn Sequence.partition_of_index(self, index: Size) -> Size {
 
 // Returns how much the sequence keeps on the heap, including what it uses to find a partition.
 pub fn Sequence.size_in_bytes(self) -> Int { @partitions.size_in_bytes() }
+
+// Describes each partition, in order.
+pub fn Sequence.layout(self) -> List<PartitionInfo> {
+  List.filled_by(@partitions.headers.size, number => {
+    Partition { start, count, form, lows_at, end_at, .. } = @partitions.open(number)
+    PartitionInfo { start, count, form, bits: end_at - lows_at }
+  })
+}

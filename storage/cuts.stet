@@ -22,9 +22,10 @@ data Candidate { at: Size, distinct_from: Size }
 
 // The cheapest way to encode all the values before a candidate. It's given by the candidate at
 // which its last partition starts.
-data Route { bits: Int, previous: Size }
+data Route { bits: Int, previous: Size, ends_with_run: Bool = false }
 
-// Returns the index at which each partition after the first starts. The values mustn't decrease.
+// Returns the index at which each partition after the first starts. The values mustn't decrease. A
+// long run is cut into pieces, which `Partitions.add` joins up again.
 pub fn choose_cuts(values: [Int]) -> List<Size> {
   tested claim every i, cut in result { 1 <= cut - (result.get(i - 1) else 0) <= max_count }
   tested claim values.is_empty() or 1 <= values.size - (result.last() else 0) <= max_count
@@ -92,13 +93,20 @@ fn cheapest_route(
 
     span = distance(values[start], values[end.at - 1])
     shape = Shape { count: end.at - start, span, has_repeats: start < end.distinct_from }
-    bits = route.bits + smallest_encoding(shape).bits
+    encoding = smallest_encoding(shape)
+    var bits = route.bits + encoding.bits
 
     // Starting further back would save one header at most, so it can't make up for more than that.
-    if bits >= best.bits { break }
-    if bits + 8 * header_bytes < best.bits {
-      best = Route { bits: bits + 8 * header_bytes, previous }
+    if bits > best.bits { break }
+
+    // A run that carries on from another shares its header.
+    is_run = encoding.form is :run
+    if not (is_run and route.ends_with_run and distance(values[start - 1], values[start]) == 1) {
+      bits += 8 * header_bytes
     }
+
+    // A tie goes to the longer partition.
+    if bits <= best.bits { best = Route { bits, previous, ends_with_run: is_run } }
   }
 
   best

@@ -1,3 +1,4 @@
+import ./partitions { Partitions }
 import /tests/samples { Stretch, Texture, values_of }
 
 fn partition_bits(values: [Int], start: Int, end: Int, has_repeats: Bool) -> Int {
@@ -6,13 +7,13 @@ fn partition_bits(values: [Int], start: Int, end: Int, has_repeats: Bool) -> Int
 }
 
 fn chosen_bits(values: [Int]) -> Int {
-  var bits = 0, start = 0
+  var encoded = Partitions.new(), start = 0
   for end in choose_cuts(values) + [values.size] {
-    bits += partition_bits(values, start, end, Set.of(values[start..end]).size < end - start)
+    encoded.add(values[start..end])
     start = end
   }
 
-  bits
+  8 * header_bytes * encoded.headers.size + encoded.bits.size
 }
 
 // Tries every cut.

@@ -73,11 +73,28 @@ pub fn Partitions.add(edit self, values: [Int]) {
   claim @size == old @size + values.size
 
   encoding = smallest_encoding(shape_of(values))
-  bits_at = @bits.size
-  @bits.add_zeros(encoding.bits)
-  landmarks = write_values(edit @bits, bits_at, encoding.form, values)
-  @headers.push(Header { first: values[0], start: @size, bits_at, landmarks, form: encoding.form })
+
+  // A run has no bits to search, so it can grow to any length under one header.
+  if not (encoding.form is :run and @ends_with_run_up_to(values[0])) {
+    bits_at = @bits.size
+    @bits.add_zeros(encoding.bits)
+    landmarks = write_values(edit @bits, bits_at, encoding.form, values)
+    @headers.push(Header {
+      first: values[0],
+      start: @size,
+      bits_at,
+      landmarks,
+      form: encoding.form,
+    })
+  }
+
   @size += values.size
+}
+
+fn Partitions.ends_with_run_up_to(self, value: Int) -> Bool {
+  @headers.last() is some(last)
+    and last.form is :run
+    and distance(last.first, value) == @size - last.start
 }
 
 fn shape_of(values: [Int]) -> Shape {

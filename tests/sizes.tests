@@ -1,0 +1,65 @@
+import rising { Form, PartitionInfo, Sequence }
+import ./samples { Stretch, Texture, every_texture, values_of }
+
+// Works out a form's size from the values alone, or none if the form can't hold them.
+fn plain_bits(form: Form, values: [Int]) -> i128? {
+  span = i128(values[values.size - 1]) - values[0]
+  is_distinct = every i in 1..values.size { values[i - 1] != values[i] }
+  match form {
+    :run => if is_distinct and span + 1 == values.size { 0 } else { none }
+    :bitmap => if is_distinct { span + 1 } else { none }
+    :elias_fano(width) => i128(values.size * (Int(width) + 1)) + i128(u64(span) >> width)
+  }
+}
+
+fn expect_smallest_forms(values: [Int]) {
+  forms = [Form.run, Form.bitmap] + List.filled_by(64, width => Form.elias_fano(u8(width)))
+  var start = 0
+  for partition in Sequence.of(values).layout() {
+    expect partition.start == start
+    held = values[start..start + partition.count]
+    expect plain_bits(partition.form, held) == i128(partition.bits)
+    expect forms.filter_map(form => plain_bits(form, held)).min() == i128(partition.bits)
+    start += partition.count
+  }
+
+  expect start == values.size
+}
+
+test "each partition of any Ints has the smallest form that holds it" (numbers: List<Int>) {
+  expect_smallest_forms(numbers.sorted())
+}
+
+test "each partition of a long sequence has the smallest form that holds it" {
+  expect_smallest_forms(values_of(every_texture()))
+}
+
+test "a run of any length is one partition, and can be read anywhere" {
+  sequence = Sequence.of(List.filled_by(100_000, i => i - 7))
+  expect sequence.layout() == [PartitionInfo { start: 0, count: 100_000, form: :run, bits: 0 }]
+  expect sequence.size_in_bytes() < 100
+  expect sequence.get(99_999) == 99_992 and sequence.successor(70_000)?.index == 70_007
+  expect sequence.successor(99_993) is none
+}
+
+test "runs that overlap or don't touch are kept apart" {
+  second = each(2047, 2049)
+  values = List.filled_by(4096, i => if i < 2048 { i } else { second + i - 2048 })
+  sequence = Sequence.of(values)
+  expect sequence.layout().size == 2 and sequence.cursor().list() == values
+}
+
+test "dense and sparse stretches take no more room together than apart" {
+  first = Stretch { texture: each(Texture.all), length: 1500 }
+  second = Stretch { texture: each(Texture.all), length: 1100 }
+  values = values_of([first, second])
+  apart = Sequence.of(values[..1500]).size_in_bytes() + Sequence.of(values[1500..]).size_in_bytes()
+  expect Sequence.of(values).size_in_bytes() <= apart + apart / 50
+}
+
+// Elias-Fano's own bound is 2 bits more than the logarithm of the mean gap.
+test "a long stretch takes within half a bit of its form's bound, with all its headers" {
+  (texture, bound) = each((Texture.dense, 2.0), (Texture.medium, 6.0), (Texture.sparse, 17.6))
+  sequence = Sequence.of(values_of(List.filled(30, Stretch { texture, length: 1500 })))
+  expect F64(8 * sequence.size_in_bytes()) / F64(sequence.size()) <= bound + 0.5
+}
