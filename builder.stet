@@ -54,7 +54,10 @@ pub fn Builder.finish(take self) -> Sequence {
   @encode_all_but_last_partition()
   if not @pending.is_empty() { @partitions.add(@pending) }
   @partitions.shrink_to_fit()
-  Sequence { partitions: @partitions }
+  count = @partitions.headers.size
+  by_start = Directory.new(count, number => @partitions.headers[number].start)
+  by_first = Directory.new(count, number => @partitions.headers[number].first)
+  Sequence { partitions: @partitions, by_start, by_first }
 }
 
 // The last partition stays pending, since the values that come next may belong in it.

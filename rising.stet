@@ -10,11 +10,12 @@ part builder, cursor
 
 import ./storage/bit_string
 import ./storage/cuts { choose_cuts }
+import ./storage/directory { Directory }
 import ./storage/forms { max_count }
 import ./storage/partitions { Partition, Partitions, Spot, first_spot, no_partition }
 
 // Integers that never decrease. Make one with `Sequence.of` or a Builder. It can't be changed.
-pub type Sequence { partitions: Partitions }
+pub type Sequence { partitions: Partitions, by_start: Directory, by_first: Directory }
 
 // A value, and where it is in its sequence.
 pub data Entry { index: Size, value: Int }
@@ -83,15 +84,17 @@ pub fn Sequence.successor(self, target: Int) -> Entry? {
 }
 
 inline fn Sequence.partitions_starting_below(self, target: Int) -> Size {
-  @partitions.headers.partition_point(header => header.first < target)
+  @by_first.count_below(target, number => @partitions.headers[number].first)
 }
 
 inline fn Sequence.partition_of_index(self, index: Size) -> Size {
-  @partitions.headers.partition_point(header => header.start <= index) - 1
+  @by_start.count_below(index + 1, number => @partitions.headers[number].start) - 1
 }
 
 // Returns how much the sequence keeps on the heap, including what it uses to find a partition.
-pub fn Sequence.size_in_bytes(self) -> Int { @partitions.size_in_bytes() }
+pub fn Sequence.size_in_bytes(self) -> Int {
+  @partitions.size_in_bytes() + @by_start.size_in_bytes() + @by_first.size_in_bytes()
+}
 
 // Describes each partition, in order.
 pub fn Sequence.layout(self) -> List<PartitionInfo> {
