@@ -11,6 +11,7 @@ pub type Cursor {
   number: Size,
   partition: Partition,
   spot: Spot,
+  ahead: MarksAhead = MarksAhead {},
 }
   claim every pub method { @index >= old @index }
 
@@ -43,7 +44,7 @@ pub Cursor is Iterator {
 
     value = @value
     if @spot.rank + 1 < @partition.count {
-      @move_to(@partition.spot_after(@sequence.partitions.bits, @spot))
+      @move_to(@partition.spot_after(@sequence.partitions.bits, @spot, edit @ahead))
     } else {
       @enter_partition(@number + 1)
     }
@@ -67,7 +68,7 @@ pub fn Cursor.skip_to(edit self, target: Int) -> Entry? {
   }
 
   if @partition.seek(@sequence.partitions.bits, @spot, target) is some(spot) {
-    @move_to(spot)
+    @jump_to(spot)
   } else {
     @enter_partition(@number + 1)
   }
@@ -91,7 +92,7 @@ pub fn Cursor.skip_to_index(edit self, index: Int) -> Entry? {
     @enter_partition(@sequence.partition_of_index(index))
   }
 
-  @move_to(@partition.spot_of_rank(@sequence.partitions.bits, index - @partition.start))
+  @jump_to(@partition.spot_of_rank(@sequence.partitions.bits, index - @partition.start))
   @peek()
 }
 
@@ -102,8 +103,14 @@ fn Cursor.enter_partition(edit self, number: Size) {
   @number = number
   @partition = @sequence.partitions.open(number)
   @spot = first_spot
+  @ahead = MarksAhead {}
   @value = @partition.first
   @advance_index(@partition.start)
+}
+
+inline fn Cursor.jump_to(edit self, spot: Spot) {
+  @ahead = MarksAhead {}
+  @move_to(spot)
 }
 
 inline fn Cursor.move_to(edit self, spot: Spot) {

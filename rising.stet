@@ -12,7 +12,7 @@ import ./storage/bit_string
 import ./storage/cuts { choose_cuts }
 import ./storage/directory { Directory }
 import ./storage/forms { max_count }
-import ./storage/partitions { Partition, Partitions, Spot, first_spot, no_partition }
+import ./storage/partitions { MarksAhead, Partition, Partitions, Spot, first_spot, no_partition }
 
 // Integers that never decrease. Make one with `Sequence.of` or a Builder. It can't be changed.
 pub type Sequence { partitions: Partitions, by_start: Directory, by_first: Directory }

@@ -18,6 +18,8 @@ pub fn BitString.shrink_to_fit(edit self) { @words.shrink_to_fit() }
 
 pub fn BitString.size_in_bytes(self) -> Int { 8 * @words.size }
 
+pub inline fn BitString.prefetch(self, at: Int) { @words.prefetch(at / 64) }
+
 pub inline fn BitString.set(edit self, at: Size) { @words[at / 64] |= u64(1) << (at % 64) }
 
 // Writes the lowest bits of a number into a field that's still all zeros.
@@ -60,6 +62,22 @@ inline fn BitString.find_bit(self, start: Size, skipped: Size, flip: u64) -> Siz
   }
 
   64 * index + find_one_in_word(word, left)
+}
+
+// These are quicker than `find_one` and `find_zero` with nothing to pass over.
+pub inline fn BitString.next_one(self, start: Size) -> Size { @next_bit(start, 0) }
+pub inline fn BitString.next_zero(self, start: Size) -> Size { @next_bit(start, u64.max_value()) }
+
+inline fn BitString.next_bit(self, start: Size, flip: u64) -> Size {
+  var at = start, word = @window(start) ^ flip
+  while word == 0 {
+    decreases 64 * @words.size - at
+
+    at += 64
+    word = @window(at) ^ flip
+  }
+
+  at + word.trailing_zeros()
 }
 
 // Counts the ones from `start` up to `end`.

@@ -35,9 +35,11 @@ test "searches and counts agree with a list of Bools" (words: [u64; 3], start: u
   for at in Int(start)..plain.size {
     if plain[at] {
       expect bits.find_one(start, ones) == at
+      if ones == 0 { expect bits.next_one(start) == at }
       ones += 1
     } else {
       expect bits.find_zero(start, zeros) == at
+      if zeros == 0 { expect bits.next_zero(start) == at }
       zeros += 1
     }
 

@@ -4,6 +4,7 @@
 // the code that finds it. Here both are called the partition's marks. A value's rank is its index
 // within the partition, and its position is where its one is among the marks.
 
+import masks
 import ./bit_string { BitString, Width, lowest_bits }
 import ./forms { Form, Shape, max_count, smallest_encoding }
 
@@ -48,6 +49,10 @@ pub data Partition {
 
 // Where a value is within its partition. A run has no marks, so there the position is the rank.
 pub data Spot { rank: Size, position: Size }
+
+// The ones that haven't been visited yet among the 64 marks from a position. Keeping them saves a
+// load for each value that's read in order.
+pub data MarksAhead { position: Size = 0, word: u64 = 0 }
 
 // The first offset is always 0, so its one is the first mark.
 pub const first_spot = Spot { rank: 0, position: 0 }
@@ -175,11 +180,25 @@ pub inline fn Partition.spot_of_rank(self, bits: BitString, rank: Size) -> Spot 
   Spot { rank, position: bits.find_one(@marks_at + landmark, rank % landmark_spacing) - @marks_at }
 }
 
-// The spot can't be the partition's last.
-pub inline fn Partition.spot_after(self, bits: BitString, spot: Spot) -> Spot {
+// The spot can't be the partition's last. `ahead` has to be empty, or what the call that returned
+// this spot left in it.
+pub inline fn Partition.spot_after(
+  self,
+  bits: BitString,
+  spot: Spot,
+  edit ahead: MarksAhead,
+) -> Spot {
   rank = spot.rank + 1
   if @form is :run { return Spot { rank, position: rank } }
-  Spot { rank, position: bits.find_one(@marks_at + spot.position + 1, 0) - @marks_at }
+
+  if ahead.word == 0 {
+    at = bits.next_one(@marks_at + spot.position + 1)
+    ahead = MarksAhead { position: at - @marks_at, word: bits.window(at) }
+  }
+
+  position = ahead.position + ahead.word.trailing_zeros()
+  ahead.word = masks.clear_first_set_bit(ahead.word)
+  Spot { rank, position }
 }
 
 pub inline fn Partition.value_at(self, bits: BitString, spot: Spot) -> Int {
@@ -214,7 +233,7 @@ inline fn Partition.seek_in_bitmap(self, bits: BitString, below: Spot, offset: u
   wanted = Int(offset)
   near = @last_landmark(below, spot => spot.position <= wanted)
   rank = near.rank + bits.count_ones(@marks_at + near.position, @marks_at + wanted)
-  Spot { rank, position: bits.find_one(@marks_at + wanted, 0) - @marks_at }
+  Spot { rank, position: bits.next_one(@marks_at + wanted) - @marks_at }
 }
 
 // The high bits of a value are the number of zeros before its one, so the values that share the
@@ -226,6 +245,10 @@ inline fn Partition.seek_in_elias_fano(self, bits: BitString, below: Spot, offse
   high = Int(offset >> @low_width)
   near = @last_landmark(below, spot => spot.position - spot.rank < high)
   zeros_left = high - (near.position - near.rank)
+
+  // The low bits are probably in another cache line, so ask for them while the marks are searched.
+  bits.prefetch(@lows_at + (near.rank + zeros_left * @count / (highest + 1)) * @low_width)
+
   group_at = if zeros_left == 0 {
     @marks_at + near.position
   } else {
@@ -233,7 +256,7 @@ inline fn Partition.seek_in_elias_fano(self, bits: BitString, below: Spot, offse
   }
 
   // No zero follows the last group, so looking for one would run on into the next partition.
-  group_end_at = if high == highest { @end_at } else { bits.find_zero(group_at, 0) }
+  group_end_at = if high == highest { @end_at } else { bits.next_zero(group_at) }
   var rank = group_at - @marks_at - high, left = group_end_at - group_at
   low = lowest_bits(offset, @low_width)
   while left > 0 {
@@ -245,7 +268,7 @@ inline fn Partition.seek_in_elias_fano(self, bits: BitString, below: Spot, offse
   }
 
   if rank == @count { return none }
-  Spot { rank, position: bits.find_one(@marks_at + rank + high, 0) - @marks_at }
+  Spot { rank, position: bits.next_one(@marks_at + rank + high) - @marks_at }
 }
 
 // Returns the last landmark that passes a test, or `earliest` if that's later or none passes.
