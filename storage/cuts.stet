@@ -16,9 +16,13 @@ const neighbors = 8
 // shorter than this allows for would seldom pay for their headers.
 const max_edges_between_grid_lines = 8
 
+// For the same reason, only this many of the nearest candidates are all tried as a partition's
+// start. Further back, only those on the grid are.
+const near_candidates = 24
+
 // A place where a cut could go, which is just before `values[at]`. The values from `distinct_from`
-// up to there have no repeats.
-data Candidate { at: Size, distinct_from: Size }
+// up to there have no repeats. `grid_before` numbers the last earlier candidate that's on the grid.
+data Candidate { at: Size, distinct_from: Size, grid_before: Size }
 
 // The cheapest way to encode all the values before a candidate. It's given by the candidate at
 // which its last partition starts.
@@ -50,20 +54,21 @@ pub fn choose_cuts(values: [Int]) -> List<Size> {
 
 // The first candidate is at the start of the values, and the last is at their end.
 fn find_candidates(values: [Int]) -> List<Candidate> {
-  var candidates = List<Candidate>(), distinct_from: Size = 0, edges = 0
+  var candidates = List<Candidate>(), distinct_from: Size = 0, grid_before: Size = 0, edges = 0
   for at, value in values {
     if at % grid_spacing == 0 {
-      candidates.push(Candidate { at, distinct_from })
+      candidates.push(Candidate { at, distinct_from, grid_before })
+      grid_before = candidates.size - 1
       edges = 0
     } else if edges < max_edges_between_grid_lines and is_edge(values, at) {
-      candidates.push(Candidate { at, distinct_from })
+      candidates.push(Candidate { at, distinct_from, grid_before })
       edges += 1
     }
 
     if at > 0 and value == values[at - 1] { distinct_from = at }
   }
 
-  candidates.push(Candidate { at: values.size, distinct_from })
+  candidates.push(Candidate { at: values.size, distinct_from, grid_before })
   candidates
 }
 
@@ -87,7 +92,13 @@ fn cheapest_route(
   end: Candidate,
 ) -> Route {
   var best = Route { bits: Int.max_value(), previous: routes.size - 1 }
-  for previous, route in reverse routes {
+  var previous = routes.size
+  while previous > 0 {
+    decreases previous
+
+    is_near = routes.size - previous < near_candidates
+    previous = if is_near { previous - 1 } else { candidates[previous].grid_before }
+    route = routes[previous]
     start = candidates[previous].at
     if end.at - start > max_count { break }
 
