@@ -28,7 +28,7 @@ pub inline fn smallest_encoding(shape: Shape) -> Encoding {
     if can_hold(other, shape) { result.bits <= bits_needed(other, shape) }
   }
 
-  // However the values fall, none costs more than 66 bits, or 3 if they're as dense as a run.
+  // However the values fall, they average at most 66 bits, or 3 if they're as dense as a run.
   claim result.bits <= 66 * shape.count
   claim if shape.span <= shape.count { result.bits <= 3 * shape.count }
 

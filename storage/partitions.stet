@@ -104,9 +104,19 @@ fn Partitions.ends_with_run_up_to(self, value: Int) -> Bool {
 
 fn shape_of(values: [Int]) -> Shape {
   require 1 <= values.size <= max_count
+  claim result.count == values.size
+  claim result.has_repeats == any i in 1..values.size { values[i] == values[i - 1] }
+  claim if values[0] <= values[values.size - 1] {
+    result.span == values[values.size - 1] - values[0]
+  }
 
   var repeats = 0
-  for i in 1..values.size { repeats += Int(values[i] == values[i - 1]) }
+  for i in 1..values.size {
+    invariant repeats >= 0 and (repeats > 0) == any j in 1..i { values[j] == values[j - 1] }
+
+    repeats += Int(values[i] == values[i - 1])
+  }
+
   span = distance(values[0], values[values.size - 1])
   Shape { count: values.size, span, has_repeats: repeats > 0 }
 }
