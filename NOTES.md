@@ -13,3 +13,12 @@
 4. A cursor never moves backward, and a skip never passes the value that I asked for.
 5. Each partition uses the smallest form that can hold it exactly.
 6. Dense and sparse stretches each stay small, even when they're in the same sequence.
+
+## Other rules
+- Positions and indexes count from 0.
+- A caller may go on after a refused `push`. The position in a later refusal counts only the values
+  that were accepted, so it's the index that the value would have had.
+- "Smallest" counts a partition's bits, since every form has the same header. Elias-Fano wins a tie
+  with a bitmap, and a partition of one value is a run.
+- A long stretch of one repeated value takes about 1.3 bits a value, because SPEC.md's run is only for
+  consecutive values.
