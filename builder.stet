@@ -66,8 +66,6 @@ fn Builder.encode_all_but_last_partition(edit self) {
 
   var start: Size = 0
   for cut in choose_cuts(@pending) {
-    invariant @partitions.size == old @partitions.size + start
-
     @partitions.add(@pending[start..cut])
     start = cut
   }

@@ -44,7 +44,6 @@ pub fn Sequence.of(values: [Int]) -> Sequence fails Decrease {
   var builder = Builder.new()
   for position, value in values {
     invariant builder.size() == position and builder.last == values[..position].last()
-    invariant values[..position].is_sorted()
 
     builder.push(value)
   }

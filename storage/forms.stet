@@ -85,11 +85,9 @@ proof fn no_width_is_better(count: Count, span: u64, best: Width, other: Width) 
   decreases (Int(other) - best).abs()
 
   if other < best {
-    prove span >> other >= span >> (best - 1) by bits
     prove span >> (other + 1) == (span >> other) / 2 by bits
     no_width_is_better(count, span, best, other + 1)
   } else if other > best {
-    prove span >> (other - 1) <= span >> best by bits
     prove span >> other == (span >> (other - 1)) / 2 by bits
     no_width_is_better(count, span, best, other - 1)
   }

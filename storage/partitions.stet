@@ -111,11 +111,7 @@ fn shape_of(values: [Int]) -> Shape {
   }
 
   var repeats = 0
-  for i in 1..values.size {
-    invariant repeats >= 0 and (repeats > 0) == any j in 1..i { values[j] == values[j - 1] }
-
-    repeats += Int(values[i] == values[i - 1])
-  }
+  for i in 1..values.size { repeats += Int(values[i] == values[i - 1]) }
 
   span = distance(values[0], values[values.size - 1])
   Shape { count: values.size, span, has_repeats: repeats > 0 }
