@@ -46,3 +46,9 @@ test "a partition can span every Int" {
   values = [Int.min_value(), -1, 0, Int.max_value()]
   expect partition_of(values).values_in(0) == values
 }
+
+test "a run isn't joined to values that only have the count and the span of one" {
+  var partitions = partition_of([0, 0, 2])
+  partitions.add([3, 4])
+  expect partitions.values_in(0) == [0, 0, 2] and partitions.values_in(1) == [3, 4]
+}
