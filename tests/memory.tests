@@ -1,0 +1,34 @@
+// Checks memory against what's really asked of the heap, and not against the package's own sums.
+
+import rising { Builder, Sequence }
+import sim
+import ./samples { Stretch, Texture, every_texture, values_of }
+
+// A copy allocates just what the original holds, with no spare room.
+fn heap_bytes<T: Copy + Owned>(original: T) -> Int {
+  var copies = List<T>()
+  copies.reserve(1)
+  sim.bytes_allocated(() => copies.push(copy original))
+}
+
+test "a sequence reports the memory that it holds, to the byte" {
+  sequence = Sequence.of(values_of(every_texture()))
+  expect sequence.size_in_bytes() == heap_bytes(sequence)
+}
+
+test "a sequence of any one density reports the memory that it holds" {
+  sequence =
+    Sequence.of(values_of(List.filled(8, Stretch { texture: each(Texture.all), length: 1500 })))
+  expect sequence.size_in_bytes() == heap_bytes(sequence)
+}
+
+test "a builder never holds more than 128 KB beyond the sequence so far" {
+  gap = each(1, 2, 1000)
+  var builder = Builder.new()
+  for index in 0..100_000 {
+    builder.push(gap * index)
+    if index % 4093 == 0 {
+      expect heap_bytes(builder) <= heap_bytes((copy builder).finish()) + (128 << 10)
+    }
+  }
+}
