@@ -4,6 +4,8 @@
 // regular grid and wherever the density changes, and finds the cheapest way through those, counting
 // each partition's header as well as its bits. A poor choice here can only waste space.
 
+must only panic explicitly
+
 import ./forms { Shape, max_count, smallest_encoding }
 import ./partitions { distance, header_bytes }
 
@@ -31,17 +33,28 @@ data Route { bits: Int, previous: Size, ends_with_run: Bool = false }
 // Returns the index at which each partition after the first starts. The values mustn't decrease. A
 // long run is cut into pieces, which `Partitions.add` joins up again.
 pub fn choose_cuts(values: [Int]) -> List<Size> {
-  tested claim every i, cut in result { 1 <= cut - (result.get(i - 1) else 0) <= max_count }
-  tested claim values.is_empty() or 1 <= values.size - (result.last() else 0) <= max_count
+  claim every i, cut in result { 1 <= cut - (result.get(i - 1) else 0) <= max_count }
+  claim values.is_empty() or 1 <= values.size - (result.last() else 0) <= max_count
+  claim every cut in result { cut < values.size }
+  claim terminates
 
   candidates = find_candidates(values)
   var routes: List<Route> = [Route { bits: 0, previous: 0 }]
-  for candidate in candidates[1..] {
+  for done, candidate in candidates[1..] {
+    invariant routes.size == done + 1 and are_routes(routes, candidates)
+
     routes.push(cheapest_route(values, candidates, routes, candidate))
   }
 
   var cuts = List<Size>(), number = routes[routes.size - 1].previous
   while number > 0 {
+    invariant number < routes.size
+    invariant every cut in cuts { cut < values.size }
+    invariant every i in 1..cuts.size { 1 <= cuts[i - 1] - cuts[i] <= max_count }
+    invariant cuts.is_empty() or 1 <= values.size - cuts[0] <= max_count
+    invariant values.is_empty()
+      or 1 <= (cuts.last() else values.size) - candidates[number].at <= max_count
+    invariant number == 0 or candidates[number].at < values.size
     decreases number
 
     cuts.push(candidates[number].at)
@@ -52,10 +65,43 @@ pub fn choose_cuts(values: [Int]) -> List<Size> {
   cuts
 }
 
+// The candidates are in order from the start of the values, and never further apart than the grid.
+spec fn are_candidates(candidates: [Candidate]) -> Bool {
+  (candidates.is_empty() or candidates[0].at == 0)
+    and (every j in 0..candidates.size {
+      every i in 0..j { candidates[i].at < candidates[j].at }
+    })
+    and every i in 1..candidates.size {
+      candidates[i].at - candidates[i - 1].at <= grid_spacing and candidates[i].grid_before < i
+    }
+}
+
+// Each route ends with a partition that isn't empty or too long. Its size is far from overflowing.
+spec fn are_routes(routes: [Route], candidates: [Candidate]) -> Bool {
+  1 <= routes.size <= candidates.size
+    and identical(routes[0], Route { bits: 0, previous: 0 })
+    and every i in 1..routes.size { is_route_to(routes[i], i, candidates) }
+}
+
+spec fn is_route_to(route: Route, end: Int, candidates: [Candidate]) -> Bool {
+  route.previous < end < candidates.size
+    and candidates[end].at - candidates[route.previous].at <= max_count
+    and 0 <= route.bits <= (66 + 8 * header_bytes) * candidates[end].at
+}
+
 // The first candidate is at the start of the values, and the last is at their end.
 fn find_candidates(values: [Int]) -> List<Candidate> {
+  claim are_candidates(result) and result.last()?.at == values.size
+
   var candidates = List<Candidate>(), distinct_from: Size = 0, grid_before: Size = 0, edges = 0
   for at, value in values {
+    invariant are_candidates(candidates) and candidates.is_empty() == (at == 0)
+    invariant every candidate in candidates { candidate.at < at }
+    invariant at == 0 or grid_before < candidates.size
+    invariant if candidates.last() is some(last) {
+      last.at >= (at - 1) / grid_spacing * grid_spacing
+    }
+
     if at % grid_spacing == 0 {
       candidates.push(Candidate { at, distinct_from, grid_before })
       grid_before = candidates.size - 1
@@ -91,9 +137,20 @@ fn cheapest_route(
   routes: [Route],
   end: Candidate,
 ) -> Route {
+  proved require are_candidates(candidates) and are_routes(routes, candidates)
+  proved require candidates.get(routes.size) == end and end.at <= values.size
+  claim is_route_to(result, routes.size, candidates)
+
   var best = Route { bits: Int.max_value(), previous: routes.size - 1 }
   var previous = routes.size
   while previous > 0 {
+    invariant previous <= routes.size
+    invariant if previous == routes.size {
+      best.bits == Int.max_value()
+    } else {
+      is_route_to(best, routes.size, candidates)
+    }
+
     decreases previous
 
     is_near = routes.size - previous < near_candidates
