@@ -1,40 +1,97 @@
 // A growable string of bits, which can be read as packed fields or searched for its ones and zeros.
 
+part proofs/bit_string
+
 // How many bits a field has.
 pub type Width = u8 where it < 64
 
 // Bit 0 is the lowest bit of the first word. There's always a spare word after the one that holds
 // position `size`, so a field can be read or written as two words with no test for the end.
 pub type BitString { words: List<u64>, pub readonly size: Size }
+  claim @words.size == @size / 64 + 2
+  claim every at in @size..64 * @words.size { not bit_at(@words, at) }
 
-pub fn BitString.new() -> BitString { BitString { words: [0, 0], size: 0 } }
+spec fn bit_at(words: [u64], at: Int) -> Bool {
+  0 <= at < 64 * words.size and has_bit(words[at / 64], at % 64)
+}
+
+// Whether there's a one at a position.
+pub spec fn BitString.has(self, at: Int) -> Bool { bit_at(@words, at) }
+
+// Whether a field has the lowest bits of a number.
+pub spec fn BitString.has_field(self, at: Int, width: Width, number: u64) -> Bool {
+  every i in at..at + width { @has(i) == has_bit(number, i - at) }
+}
+
+pub fn BitString.new() -> BitString {
+  claim result.size == 0
+
+  BitString { words: [0, 0], size: 0 }
+}
 
 pub fn BitString.add_zeros(edit self, count: Size) {
+  proved require count <= u32.max_value()
+  claim @size == old @size + count
+  claim every i in 0..@size { @has(i) == (i < old @size and (old self).has(i)) }
+
   @size += count
   @words.grow_to(@size / 64 + 2, 0)
 }
 
-pub fn BitString.shrink_to_fit(edit self) { @words.shrink_to_fit() }
+pub fn BitString.shrink_to_fit(edit self) {
+  claim identical(self, old self)
 
-pub fn BitString.size_in_bytes(self) -> Int { 8 * @words.size }
+  @words.shrink_to_fit()
+}
+
+pub fn BitString.size_in_bytes(self) -> Int {
+  claim @size < 8 * result <= @size + 128
+
+  8 * @words.size
+}
 
 pub inline fn BitString.prefetch(self, at: Int) { @words.prefetch(at / 64) }
 
-pub inline fn BitString.set(edit self, at: Size) { @words[at / 64] |= u64(1) << (at % 64) }
+pub inline fn BitString.set(edit self, at: Size) {
+  proved require at < @size
+  claim @size == old @size
+  claim every i in 0..@size { @has(i) == (i == at or (old self).has(i)) }
+
+  @words[at / 64] |= u64(1) << (at % 64)
+}
 
 // Writes the lowest bits of a number into a field that's still all zeros.
 pub inline fn BitString.write_field(edit self, at: Size, width: Width, number: u64) {
+  proved require at + width <= @size
+  claim @size == old @size
+  claim every i in 0..@size {
+    @has(i) == ((old self).has(i) or at <= i < at + width and has_bit(number, i - at))
+  }
+
   field = lowest_bits(number, width)
+  proof spread_over_two_words(@words[at / 64], @words[at / 64 + 1], at % 64, width, number)
   @words[at / 64] |= field <<% (at % 64)
   @words[at / 64 + 1] |= (field >> 1) >> (63 - at % 64)
 }
 
 pub inline fn BitString.field(self, at: Size, width: Width) -> u64 {
+  proved require at <= @size
+  claim every number: u64 {
+    if @has_field(at, width, number) { result == lowest_bits(number, width) }
+  } by {
+    same_lowest_bits(@window(at), number, width)
+  }
+
   lowest_bits(@window(at), width)
 }
 
 // Returns the 64 bits that start at a position. Those past the end are zeros.
 pub inline fn BitString.window(self, at: Size) -> u64 {
+  proved require at <= @size
+  claim every k in 0..64 { has_bit(result, k) == @has(at + k) }
+
+  proof joined_from_two_words(@words[at / 64], @words[at / 64 + 1], at % 64)
+
   // The second word is shifted in two steps, because a single shift can't be by 64.
   (@words[at / 64] >> (at % 64)) | ((@words[at / 64 + 1] <<% 1) <<% (63 - at % 64))
 }
