@@ -1,6 +1,8 @@
 // A growable string of bits, which can be read as packed fields or searched for its ones and zeros.
 
-part proofs/bit_string
+must only panic explicitly
+
+part proofs/bit_string, proofs/words
 
 // How many bits a field has.
 pub type Width = u8 where it < 64
@@ -22,6 +24,16 @@ pub spec fn BitString.has(self, at: Int) -> Bool { bit_at(@words, at) }
 pub spec fn BitString.has_field(self, at: Int, width: Width, number: u64) -> Bool {
   every i in at..at + width { @has(i) == has_bit(number, i - at) }
 }
+
+pub spec fn BitString.ones_before(self, at: Int) -> Int {
+  opaque
+
+  claim 0 <= result <= max(at, 0)
+
+  if at <= 0 { 0 } else { @ones_before(at - 1) + Int(@has(at - 1)) }
+}
+
+pub spec fn BitString.zeros_before(self, at: Int) -> Int { at - @ones_before(at) }
 
 pub fn BitString.new() -> BitString {
   claim result.size == 0
@@ -96,51 +108,119 @@ pub inline fn BitString.window(self, at: Size) -> u64 {
   (@words[at / 64] >> (at % 64)) | ((@words[at / 64 + 1] <<% 1) <<% (63 - at % 64))
 }
 
-// Returns the position of a one at or after `start`, after passing over `skipped` of them. That one
-// has to exist.
+// Returns the position of a one at or after `start`, after passing over `skipped` of them.
 pub inline fn BitString.find_one(self, start: Size, skipped: Size) -> Size {
+  proved require start <= @size and @ones_before(start) + skipped < @ones_before(@size)
+  claim start <= result < @size and @has(result)
+  claim @ones_before(result) == @ones_before(start) + skipped
+
   @find_bit(start, skipped, 0)
 }
 
 // Does the same for zeros.
 pub inline fn BitString.find_zero(self, start: Size, skipped: Size) -> Size {
+  proved require start <= @size and @zeros_before(start) + skipped < @zeros_before(@size)
+  claim start <= result < @size and not @has(result)
+  claim @zeros_before(result) == @zeros_before(start) + skipped
+
   @find_bit(start, skipped, u64.max_value())
 }
 
 inline fn BitString.find_bit(self, start: Size, skipped: Size, flip: u64) -> Size {
+  spec wanted = @matches_before(start, flip) + skipped
+  proved require flip == 0 or flip == u64.max_value()
+  proved require start <= @size and wanted < @matches_before(@size, flip)
+  claim start <= result < @size and @matches(result, flip)
+  claim @matches_before(result, flip) == wanted
+  claim never panics
+  claim terminates
+
   var index = start / 64, left = skipped
   var word = (@words[index] ^ flip) & (u64.max_value() <<% (start % 64))
+  proof word_has_matches(self, index, start % 64, flip)
+  proof word_counts_matches(self, word, index, start % 64, flip, 64)
   while word.count_ones() <= left {
+    invariant start / 64 <= index <= @size / 64
+    invariant @are_matches(word, index, max(start - 64 * index, 0), flip)
+    invariant @matches_before(max(start, 64 * index), flip) + left == wanted
+    invariant @matches_before(64 * index + 64, flip) + left == wanted + word.count_ones()
     decreases @words.size - index
 
     left -= word.count_ones()
     index += 1
+    proof counts_rise(self, @size, 64 * index)
     word = @words[index] ^ flip
+    proof word_has_matches(self, index, 0, flip)
+    proof word_counts_matches(self, word, index, 0, flip, 64)
   }
 
-  64 * index + find_one_in_word(word, left)
+  bit = find_one_in_word(word, left)
+  proof word_counts_matches(self, word, index, max(start - 64 * index, 0), flip, bit)
+  proof counts_rise(self, @size, 64 * index + bit)
+  64 * index + bit
 }
 
 // These are quicker than `find_one` and `find_zero` with nothing to pass over.
-pub inline fn BitString.next_one(self, start: Size) -> Size { @next_bit(start, 0) }
-pub inline fn BitString.next_zero(self, start: Size) -> Size { @next_bit(start, u64.max_value()) }
+pub inline fn BitString.next_one(self, start: Size) -> Size {
+  proved require start <= @size and @ones_before(start) < @ones_before(@size)
+  claim start <= result < @size and @has(result)
+  claim @ones_before(result) == @ones_before(start)
+
+  @next_bit(start, 0)
+}
+
+pub inline fn BitString.next_zero(self, start: Size) -> Size {
+  proved require start <= @size and @zeros_before(start) < @zeros_before(@size)
+  claim start <= result < @size and not @has(result)
+  claim @zeros_before(result) == @zeros_before(start)
+
+  @next_bit(start, u64.max_value())
+}
 
 inline fn BitString.next_bit(self, start: Size, flip: u64) -> Size {
+  proved require flip == 0 or flip == u64.max_value()
+  proved require start <= @size and @matches_before(start, flip) < @matches_before(@size, flip)
+  claim start <= result < @size and @matches(result, flip)
+  claim @matches_before(result, flip) == @matches_before(start, flip)
+  claim never panics
+  claim terminates
+
   var at = start, word = @window(start) ^ flip
+  proof flipped_window_has_matches(self, at, flip)
   while word == 0 {
+    invariant start <= at <= @size and @matches_before(at, flip) == @matches_before(start, flip)
+    invariant every k in 0..64 { has_bit(word, k) == @matches(at + k, flip) }
     decreases 64 * @words.size - at
 
+    proof no_match_below_lowest_one(self, word, at, flip)
     at += 64
+    proof counts_rise(self, @size, at)
     word = @window(at) ^ flip
+    proof flipped_window_has_matches(self, at, flip)
   }
 
+  proof no_match_below_lowest_one(self, word, at, flip)
+  proof counts_rise(self, @size, at + word.trailing_zeros())
   at + word.trailing_zeros()
 }
 
 // Counts the ones from `start` up to `end`.
 pub inline fn BitString.count_ones(self, start: Size, end: Size) -> Size {
+  proved require start <= end <= @size
+  claim result == @ones_before(end) - @ones_before(start)
+  claim never panics
+
+  proof word_counts_ones(self, start / 64, start % 64)
   var count = -lowest_bits(@words[start / 64], u8(start % 64)).count_ones()
-  for index in start / 64..end / 64 { count += @words[index].count_ones() }
+  for index in start / 64..end / 64 {
+    invariant count == @ones_before(64 * index) - @ones_before(start)
+
+    proof word_counts_ones(self, index, 64)
+    count += @words[index].count_ones()
+  }
+
+  proof word_counts_ones(self, end / 64, end % 64)
+  proof counts_rise(self, start, end)
   count + lowest_bits(@words[end / 64], u8(end % 64)).count_ones()
 }
 
@@ -159,11 +239,40 @@ const ones_in_bytes: List<u8> = List.filled_by(256 * 8, i => {
 // Returns the position of the one that has `skipped` ones below it, without a branch. This is
 // Vigna's broadword selection: it finds the byte by comparing eight running totals at once.
 inline fn find_one_in_word(word: u64, skipped: Size) -> Int {
+  proved require skipped < word.count_ones()
+  claim has_bit(word, result) and ones_below(word, result) == skipped
+  claim never panics
+
+  totals = running_totals(word)
+  shift = 8 * totals_up_to(totals, skipped)
+  in_earlier_bytes = Int(u8.wrap((totals <<% 8) >> shift))
+  byte = u8.wrap(word >> shift)
+  proof byte_has_the_one(word, totals, skipped, shift / 8)
+  proof table_finds_one(byte, skipped - in_earlier_bytes)
+  bit = ones_in_bytes[8 * Int(byte) + skipped - in_earlier_bytes]
+  proof ones_below_in_byte(word, shift / 8, bit)
+  shift + bit
+}
+
+// Each byte of the result counts the ones in that byte of the word and those below it.
+inline fn running_totals(word: u64) -> u64 {
+  claim every k in 0..8 { byte_of(result, k) == ones_below(word, 8 * k + 8) }
+
   pairs = word -% ((word >> 1) & 0x5555_5555_5555_5555)
   nibbles = (pairs & 0x3333_3333_3333_3333) +% ((pairs >> 2) & 0x3333_3333_3333_3333)
-  totals = ((nibbles +% (nibbles >> 4)) & 0x0f0f_0f0f_0f0f_0f0f) *% each_byte
-  passed = (((u64(skipped) *% each_byte) | top_of_each_byte) -% totals) & top_of_each_byte
-  shift = 8 * passed.count_ones()
-  in_earlier_bytes = Int(u8.wrap((totals <<% 8) >> shift))
-  shift + ones_in_bytes[8 * Int(u8.wrap(word >> shift)) + skipped - in_earlier_bytes]
+  ((nibbles +% (nibbles >> 4)) & 0x0f0f_0f0f_0f0f_0f0f) *% each_byte
+}
+
+// Returns how many of eight rising bytes are at or below a limit.
+inline fn totals_up_to(totals: u64, limit: Size) -> Int {
+  proved require limit < byte_of(totals, 7) <= 64
+  proved require every k in 0..7 { byte_of(totals, k) <= byte_of(totals, k + 1) }
+  claim 0 <= result < 8
+  claim every k in 0..8 { (k < result) == (byte_of(totals, k) <= limit) }
+
+  passed = (((u64(limit) *% each_byte) | top_of_each_byte) -% totals) & top_of_each_byte
+  prove every k in 0..8 { byte_of(totals, k) <= 64 }
+  prove every k in 0..8 { has_bit(passed, 8 * k + 7) == (byte_of(totals, k) <= limit) } by bits
+  proof count_of_first_flags(passed)
+  passed.count_ones()
 }

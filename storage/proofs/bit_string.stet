@@ -1,32 +1,124 @@
+// Lemmas about counting the ones and zeros of a bit string.
+
 part of bit_string
 
-// What `write_field` does to each bit of the two words that a field may lie in.
-proof fn spread_over_two_words(first: u64, second: u64, shift: Int, width: Width, number: u64) {
-  require 0 <= shift < 64
+// A search flips the words to look for zeros, and then the bits that it's looking for are ones.
+spec fn BitString.matches(self, at: Int, flip: u64) -> Bool { @has(at) == (flip == 0) }
 
-  spec field = lowest_bits(number, width)
-  claim every k in 0..64 {
-    has_bit(first | (field <<% shift), k)
-      == (has_bit(first, k) or k - shift < width and has_bit(number, k - shift))
-  }
+spec fn BitString.matches_before(self, at: Int, flip: u64) -> Int {
+  if flip == 0 { @ones_before(at) } else { @zeros_before(at) }
+}
 
-  claim every k in 0..64 {
-    has_bit(second | ((field >> 1) >> (63 - shift)), k)
-      == (has_bit(second, k) or k + 64 - shift < width and has_bit(number, k + 64 - shift))
+// Whether a word has a one for each match in the string's word at `index`, from the bit `first` on.
+spec fn BitString.are_matches(self, word: u64, index: Int, first: Int, flip: u64) -> Bool {
+  every k in 0..64 {
+    has_bit(word, k) == (k >= first and @matches(64 * index + k, flip))
   }
 }
 
-// Where each bit of a `window` comes from.
-proof fn joined_from_two_words(first: u64, second: u64, shift: Int) {
-  require 0 <= shift < 64
-  claim every k in 0..64 {
-    has_bit((first >> shift) | ((second <<% 1) <<% (63 - shift)), k)
-      == if shift + k < 64 { has_bit(first, shift + k) } else { has_bit(second, shift + k - 64) }
+pub proof fn count_steps(bits: BitString, at: Int) {
+  require at >= 0
+  claim bits.ones_before(at + 1) == bits.ones_before(at) + Int(bits.has(at))
+
+  unfold bits.ones_before(at + 1)
+}
+
+// Neither the ones nor the zeros before a position get fewer as it moves on.
+pub proof fn counts_rise(bits: BitString, start: Int, end: Int) {
+  require start >= 0
+  claim if start <= end {
+    0 <= bits.ones_before(end) - bits.ones_before(start) <= end - start
+  }
+
+  decreases max(end - start, 0)
+
+  if start < end {
+    counts_rise(bits, start, end - 1)
+    count_steps(bits, end - 1)
   }
 }
 
-proof fn same_lowest_bits(a: u64, b: u64, width: Width) {
-  claim if every k in 0..64 { k >= width or has_bit(a, k) == has_bit(b, k) } {
-    lowest_bits(a, width) == lowest_bits(b, width)
-  } by bits
+proof fn no_matches_between(bits: BitString, start: Int, end: Int, flip: u64) {
+  require 0 <= start <= end, every at in start..end { not bits.matches(at, flip) }
+  claim bits.matches_before(end, flip) == bits.matches_before(start, flip)
+  decreases end - start
+
+  if start < end {
+    no_matches_between(bits, start, end - 1, flip)
+    count_steps(bits, end - 1)
+  }
+}
+
+pub proof fn no_ones_between(bits: BitString, start: Int, end: Int) {
+  require 0 <= start <= end, every at in start..end { not bits.has(at) }
+  claim bits.ones_before(end) == bits.ones_before(start)
+
+  no_matches_between(bits, start, end, 0)
+}
+
+proof fn no_match_below_lowest_one(bits: BitString, word: u64, start: Int, flip: u64) {
+  spec end = start + word.trailing_zeros()
+
+  require start >= 0, every k in 0..64 { has_bit(word, k) == bits.matches(start + k, flip) }
+
+  claim bits.matches_before(end, flip) == bits.matches_before(start, flip)
+  claim if word == 0 { end == start + 64 } else { bits.matches(end, flip) }
+
+  prove every at in start..end { not bits.matches(at, flip) } by {
+    prove not has_bit(word, at - start)
+  }
+
+  no_matches_between(bits, start, end, flip)
+  prove word == 0 or has_bit(word, word.trailing_zeros())
+}
+
+proof fn flipped_window_has_matches(bits: BitString, at: Size, flip: u64) {
+  require at <= bits.size, flip == 0 or flip == u64.max_value()
+  claim every k in 0..64 {
+    has_bit(bits.window(at) ^ flip, k) == bits.matches(at + k, flip)
+  }
+
+  flipped_bits(bits.window(at), 0, flip)
+}
+
+proof fn word_has_matches(bits: BitString, index: Int, first: Int, flip: u64) {
+  require 0 <= index < bits.words.size, 0 <= first < 64, flip == 0 or flip == u64.max_value()
+  claim bits.are_matches(bits.words[index] ^ flip, index, 0, flip)
+  claim bits.are_matches(
+    (bits.words[index] ^ flip) & (u64.max_value() <<% first),
+    index,
+    first,
+    flip,
+  )
+
+  flipped_bits(bits.words[index], first, flip)
+}
+
+proof fn word_counts_matches(
+  bits: BitString,
+  word: u64,
+  index: Int,
+  first: Int,
+  flip: u64,
+  bit: Int,
+) {
+  require index >= 0, first >= 0, 0 <= bit <= 64, bits.are_matches(word, index, first, flip)
+  claim ones_below(word, bit)
+    == bits.matches_before(64 * index + max(bit, first), flip)
+      - bits.matches_before(64 * index + first, flip)
+  decreases bit
+
+  if bit > 0 {
+    word_counts_matches(bits, word, index, first, flip, bit - 1)
+    ones_below_steps(word, bit - 1)
+    count_steps(bits, 64 * index + bit - 1)
+  }
+}
+
+proof fn word_counts_ones(bits: BitString, index: Int, bit: Int) {
+  require 0 <= index < bits.words.size, 0 <= bit <= 64
+  claim ones_below(bits.words[index], bit)
+    == bits.ones_before(64 * index + bit) - bits.ones_before(64 * index)
+
+  word_counts_matches(bits, bits.words[index], index, 0, 0, bit)
 }

@@ -1,0 +1,103 @@
+// Lemmas about the bits of one or two words.
+
+part of bit_string
+
+// What `write_field` does to each bit of the two words that a field may lie in.
+proof fn spread_over_two_words(first: u64, second: u64, shift: Int, width: Width, number: u64) {
+  require 0 <= shift < 64
+
+  spec field = lowest_bits(number, width)
+  claim every k in 0..64 {
+    has_bit(first | (field <<% shift), k)
+      == (has_bit(first, k) or k - shift < width and has_bit(number, k - shift))
+  }
+
+  claim every k in 0..64 {
+    has_bit(second | ((field >> 1) >> (63 - shift)), k)
+      == (has_bit(second, k) or k + 64 - shift < width and has_bit(number, k + 64 - shift))
+  }
+}
+
+// Where each bit of a `window` comes from.
+proof fn joined_from_two_words(first: u64, second: u64, shift: Int) {
+  require 0 <= shift < 64
+  claim every k in 0..64 {
+    has_bit((first >> shift) | ((second <<% 1) <<% (63 - shift)), k)
+      == if shift + k < 64 { has_bit(first, shift + k) } else { has_bit(second, shift + k - 64) }
+  }
+}
+
+proof fn same_lowest_bits(a: u64, b: u64, width: Width) {
+  claim if every k in 0..64 { k >= width or has_bit(a, k) == has_bit(b, k) } {
+    lowest_bits(a, width) == lowest_bits(b, width)
+  } by bits
+}
+
+spec fn ones_below(word: u64, bit: Int) -> Int {
+  require 0 <= bit <= 64
+
+  if bit == 64 { word.count_ones() } else { lowest_bits(word, u8(bit)).count_ones() }
+}
+
+spec fn byte_of(word: u64, k: Int) -> u8 {
+  require 0 <= k < 8
+
+  u8.wrap(word >> (8 * k))
+}
+
+proof fn flipped_bits(word: u64, first: Int, flip: u64) {
+  require 0 <= first < 64, flip == 0 or flip == u64.max_value()
+  claim every k in 0..64 { has_bit(word ^ flip, k) == (has_bit(word, k) == (flip == 0)) } by bits
+  claim every k in 0..64 {
+    has_bit((word ^ flip) & (u64.max_value() <<% first), k)
+      == (k >= first and has_bit(word ^ flip, k))
+  } by bits
+}
+
+proof fn ones_below_steps(word: u64, bit: Int) {
+  require 0 <= bit < 64
+  claim ones_below(word, bit + 1) == ones_below(word, bit) + Int(has_bit(word, bit)) by {
+    cases bit
+  }
+}
+
+proof fn ones_below_in_byte(word: u64, k: Int, bit: Int) {
+  require 0 <= k < 8, 0 <= bit <= 8
+  claim ones_below(word, 8 * k + bit) == ones_below(word, 8 * k) + ones_below(byte_of(word, k), bit)
+  claim bit == 8 or has_bit(word, 8 * k + bit) == has_bit(byte_of(word, k), bit) by bits
+  decreases bit
+
+  if bit > 0 {
+    ones_below_in_byte(word, k, bit - 1)
+    ones_below_steps(word, 8 * k + bit - 1)
+    ones_below_steps(byte_of(word, k), bit - 1)
+  }
+}
+
+// Each byte has a flag in its top bit, and those that are set come first.
+proof fn count_of_first_flags(flags: u64) {
+  require flags & top_of_each_byte == flags
+  require every k in 0..7 { has_bit(flags, 8 * k + 7) or not has_bit(flags, 8 * k + 15) }
+  claim every k in 0..8 { (k < flags.count_ones()) == has_bit(flags, 8 * k + 7) } by bits
+}
+
+proof fn byte_has_the_one(word: u64, totals: u64, skipped: Int, k: Int) {
+  require every i in 0..8 { byte_of(totals, i) == ones_below(word, 8 * i + 8) }
+  require 0 <= k < 8, skipped >= 0, every i in 0..8 { (i < k) == (byte_of(totals, i) <= skipped) }
+  claim u8.wrap((totals <<% 8) >> (8 * k)) == ones_below(word, 8 * k)
+  claim 0 <= skipped - ones_below(word, 8 * k) < byte_of(word, k).count_ones()
+
+  prove u8.wrap((totals <<% 8) >> (8 * k))
+    == if k == 0 { 0 } else { byte_of(totals, k - 1) } by bits
+  prove ones_below(byte_of(word, k), 8) == byte_of(word, k).count_ones() by bits
+
+  ones_below_in_byte(word, k, 8)
+}
+
+proof fn table_finds_one(byte: u8, skipped: Int) {
+  spec bit = ones_in_bytes[8 * Int(byte) + skipped]
+
+  require 0 <= skipped < byte.count_ones()
+
+  claim skipped < 8 and bit < 8 and has_bit(byte, bit) and ones_below(byte, bit) == skipped by bits
+}
