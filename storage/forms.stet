@@ -7,6 +7,10 @@
 //   Elias-Fano  the low bits of each offset, side by side, and then the high bits as gaps: for each
 //               offset, as many zeros as its high bits have risen by, and then a one
 
+must only panic explicitly
+
+part proofs/forms
+
 import ./bit_string { Width }
 
 // The most values that are encoded together. It keeps every search of a partition's bits short.
@@ -56,6 +60,45 @@ inline fn best_low_width(count: Count, span: u64) -> Width {
   u8(estimate + Int(span >> estimate > most_zeros))
 }
 
+// The rest of this file says what "smallest" means. These first terms are about the values
+// themselves, however many there are, and those after them are about a Shape.
+pub spec fn is_smallest(form: Form, values: [Int]) -> Bool {
+  opaque
+
+  holds_exactly(form, values) and every other: Form {
+    if holds_exactly(other, values) { bits_for(form, values) <= bits_for(other, values) }
+  }
+}
+
+pub spec fn holds_exactly(form: Form, values: [Int]) -> Bool {
+  match form {
+    :run => every i in 0..values.size { values[i] == values[0] + i }
+    :bitmap => every i in 1..values.size { values[i - 1] < values[i] }
+    :elias_fano(_) => true
+  }
+}
+
+pub spec fn bits_for(form: Form, values: [Int]) -> Int {
+  span = (values.last() else 0) - (values.first() else 0)
+  match form {
+    :run => 0
+    :bitmap => span + 1
+    :elias_fano(low_width) => values.size * low_width + values.size + (span >> low_width)
+  }
+}
+
+pub spec fn is_rising(values: [Int]) -> Bool {
+  every j in 0..values.size {
+    every i in 0..j { values[i] <= values[j] }
+  }
+}
+
+pub spec fn is_shape_of(shape: Shape, values: [Int]) -> Bool {
+  shape.count == values.size
+    and shape.span == values[values.size - 1] - values[0]
+    and shape.has_repeats == any i in 1..values.size { values[i] == values[i - 1] }
+}
+
 // Whether a form can give back every value of a partition. Only Elias-Fano can hold a repeat.
 pub spec fn can_hold(form: Form, shape: Shape) -> Bool {
   match form {
@@ -75,20 +118,4 @@ pub spec fn bits_needed(form: Form, shape: Shape) -> Int {
 
 spec fn elias_fano_bits(count: Count, span: u64, low_width: Width) -> Int {
   count * low_width + count + (span >> low_width)
-}
-
-// Each step from another width toward the best one makes the size no larger.
-proof fn no_width_is_better(count: Count, span: u64, best: Width, other: Width) {
-  require span >> best <= 2 * count
-  require best == 0 or span >> (best - 1) > 2 * count
-  claim elias_fano_bits(count, span, best) <= elias_fano_bits(count, span, other)
-  decreases (Int(other) - best).abs()
-
-  if other < best {
-    prove span >> (other + 1) == (span >> other) / 2 by bits
-    no_width_is_better(count, span, best, other + 1)
-  } else if other > best {
-    prove span >> other == (span >> (other - 1)) / 2 by bits
-    no_width_is_better(count, span, best, other - 1)
-  }
 }
