@@ -4,9 +4,15 @@
 // the code that finds it. Here both are called the partition's marks. A value's rank is its index
 // within the partition, and its position is where its one is among the marks.
 
+must only panic explicitly
+
+part proofs/layout
+
 import masks
 import ./bit_string { BitString, Width, lowest_bits }
-import ./forms { Form, Shape, max_count, smallest_encoding }
+import ./forms {
+  Encoding, Form, Shape, bits_for, is_rising, is_smallest, max_count, smallest_encoding,
+}
 
 // A search of the marks starts from the nearest of these ranks, whose positions are in the header.
 const landmark_spacing = 256
@@ -32,7 +38,16 @@ pub type Partitions {
   pub readonly headers: List<Header>,
   pub readonly bits: BitString,
   pub readonly size: Size,
+
+  // Proofs remember the values that were added, and what `open` should return for each header.
+  pub readonly values: ProofOnly<List<Int>>,
+  pub readonly opened: ProofOnly<List<Partition>>,
 }
+  claim @values.size == @size and is_rising(@values)
+  claim are_headers_of(@headers, @opened)
+  claim are_end_to_end(@opened, @size, @bits.size)
+  claim every partition in @opened { partition.is_part_of(@values) }
+  claim every partition in @opened { partition.is_in(@bits) }
 
 // A header, along with what follows from it and from the next one.
 pub data Partition {
@@ -45,6 +60,7 @@ pub data Partition {
   marks_at: Size,
   end_at: Size,
   landmarks: [u16; landmark_count],
+  values: ProofOnly<List<Int>> = proof_only([]),
 }
 
 // Where a value is within its partition. A run has no marks, so there the position is the rank.
@@ -70,31 +86,78 @@ pub const no_partition = Partition {
   landmarks: [no_landmark; landmark_count],
 }
 
-pub fn Partitions.new() -> Partitions { Partitions { headers: [], bits: BitString.new(), size: 0 } }
+pub fn Partitions.new() -> Partitions {
+  claim result.size == 0
 
-// Adds a partition in its smallest form. The values mustn't decrease, or be below the earlier ones.
+  Partitions {
+    headers: [],
+    bits: BitString.new(),
+    size: 0,
+    values: proof_only([]),
+    opened: proof_only([]),
+  }
+}
+
+// Adds a partition in its smallest form.
 pub fn Partitions.add(edit self, values: [Int]) {
   require 1 <= values.size <= max_count
-  claim @size == old @size + values.size
+  proved require is_rising(@values + values)
+  claim @size == old @size + values.size and @values == old @values + values
 
-  encoding = smallest_encoding(shape_of(values))
+  spec before = self
+  size = Size.of(@size + values.size) else too_many_values()
+  shape = shape_of(values)
+  Encoding { form, bits } = smallest_encoding(shape)
+  proof second_part_rises(@values, values)
+  proof forms.choice_is_smallest(shape, values)
+  proof forms.smallest_has_few_marks(form, values)
 
   // A run has no bits to search, so it can grow to any length under one header.
-  if not (encoding.form is :run and @ends_with_run_up_to(values[0])) {
+  if form is :run and @ends_with_run_up_to(values[0]) {
+    spec last = @opened[@opened.size - 1]
+    spec longer = Partition {
+      ..last,
+      count: last.count + values.size,
+      values: last.values + values,
+    }
+
+    proof has_sizes(last, @bits)
+    prove last.first == (@values + values)[last.start] <= (@values + values)[@size] == values[0]
+    proof runs_join(last, @bits, values, longer)
+    @opened = proof_only(@opened.with_item_at(@opened.size - 1, longer))
+  } else {
     bits_at = @bits.size
-    @bits.add_zeros(encoding.bits)
-    landmarks = write_values(edit @bits, bits_at, encoding.form, values)
-    @headers.push(Header {
+    @bits.add_zeros(bits)
+    landmarks = write_values(edit @bits, bits_at, form, values)
+    @headers.push(Header { first: values[0], start: @size, bits_at, landmarks, form })
+
+    spec added = Partition {
       first: values[0],
       start: @size,
-      bits_at,
+      count: values.size,
+      form,
+      low_width: low_width_of(form),
+      lows_at: bits_at,
+      marks_at: bits_at + values.size * low_width_of(form),
+      end_at: @bits.size,
       landmarks,
-      form: encoding.form,
-    })
+      values,
+    }
+
+    prove added.is_in(@bits) by { unfold added.is_in(@bits) }
+    prove every partition in @opened { partition.is_in(@bits) } by {
+      later_bits_leave_it_alone(partition, before.bits, @bits)
+    }
+
+    @opened = proof_only(@opened + [added])
   }
 
-  @size += values.size
+  @size = size
+  @values = proof_only(@values + values)
 }
+
+// Runs take no memory, so nothing else limits how many values there are.
+pub fn too_many_values() -> never { panic("a sequence can't hold more than 2^56 values") }
 
 fn Partitions.ends_with_run_up_to(self, value: Int) -> Bool {
   @headers.last() is some(last)
@@ -117,23 +180,40 @@ fn shape_of(values: [Int]) -> Shape {
   Shape { count: values.size, span, has_repeats: repeats > 0 }
 }
 
-// Writes a partition's low bits and marks over zeros, and returns its landmarks.
+// Writes a partition's low bits and marks over the zeros at the end, and returns its landmarks.
 fn write_values(
   edit bits: BitString,
   at: Size,
   form: Form,
   values: [Int],
 ) -> [u16; landmark_count] {
+  proved require 1 <= values.size <= max_count and is_rising(values) and is_smallest(form, values)
+  proved require bits.size == at + bits_for(form, values)
+  proved require every i in at..bits.size { not bits.has(i) }
+  claim bits.size == old bits.size and every i in 0..at { bits.has(i) == (old bits).has(i) }
+  claim form is :run or are_written(bits, at, form, values, values.size)
+  claim form is :run or are_landmarks(result, form, values, values.size)
+
   var landmarks = [no_landmark; landmark_count]
   if form is :run { return landmarks }
 
   low_width = low_width_of(form)
   marks_at = at + values.size * low_width
+  proof marks_fit(form, values, 0)
+  proof nothing_is_written(bits, at, form, values)
   for rank, value in values {
+    invariant bits.size == old bits.size and every i in 0..at { bits.has(i) == (old bits).has(i) }
+    invariant are_written(bits, at, form, values, rank)
+    invariant are_landmarks(landmarks, form, values, rank)
+
+    spec before = bits
+    proof marks_fit(form, values, rank)
     offset = distance(values[0], value)
     position = Int(offset >> low_width) + (if form is :bitmap { 0 } else { rank })
+    prove position == position_of(form, values, rank) by { unfold position_of(form, values, rank) }
     bits.write_field(at + rank * low_width, low_width, offset)
     bits.set(marks_at + position)
+    proof one_more_is_written(before, bits, at, form, values, rank)
     if rank > 0 and rank % landmark_spacing == 0 {
       landmarks[rank / landmark_spacing - 1] = u16(position)
     }
@@ -154,6 +234,8 @@ pub inline fn distance(low: Int, high: Int) -> u64 {
 }
 
 pub fn Partitions.shrink_to_fit(edit self) {
+  claim identical(self, old self)
+
   @headers.shrink_to_fit()
   @bits.shrink_to_fit()
 }
@@ -163,6 +245,11 @@ pub fn Partitions.size_in_bytes(self) -> Int {
 }
 
 pub inline fn Partitions.open(self, number: Size) -> Partition {
+  proved require number < @headers.size
+  claim identical(result, @opened[number])
+  claim never panics
+
+  proof has_sizes(@opened[number], @bits)
   Header { first, start, bits_at, landmarks, form } = @headers[number]
   (end, end_at) = if @headers.get(number + 1) is some(next) {
     (next.start, next.bits_at)
@@ -173,7 +260,18 @@ pub inline fn Partitions.open(self, number: Size) -> Partition {
   count = end - start
   low_width = low_width_of(form)
   marks_at = bits_at + count * low_width
-  Partition { first, start, count, form, low_width, lows_at: bits_at, marks_at, end_at, landmarks }
+  Partition {
+    first,
+    start,
+    count,
+    form,
+    low_width,
+    lows_at: bits_at,
+    marks_at,
+    end_at,
+    landmarks,
+    values: proof_only(@opened[number].values),
+  }
 }
 
 pub inline fn Partition.spot_of_rank(self, bits: BitString, rank: Size) -> Spot {

@@ -1,0 +1,256 @@
+// Says exactly how partitions are laid out, and has the lemmas that adding one needs.
+
+part of partitions
+
+spec fn are_headers_of(headers: [Header], opened: [Partition]) -> Bool {
+  headers.size == opened.size and every number, partition in opened {
+    Partition { first, start, lows_at, landmarks, form, .. } = partition
+    identical(headers[number], Header { first, start, bits_at: lows_at, landmarks, form })
+  }
+}
+
+// Whether the partitions cover all the values and all the bits, with no gap or overlap.
+spec fn are_end_to_end(opened: [Partition], size: Int, bit_count: Int) -> Bool {
+  if opened.is_empty() { return size == 0 and bit_count == 0 }
+
+  last = opened[opened.size - 1]
+  opened[0].start == 0
+    and opened[0].lows_at == 0
+    and last.start + last.count == size
+    and last.end_at == bit_count
+    and every i in 1..opened.size {
+      opened[i].start == opened[i - 1].start + opened[i - 1].count
+        and opened[i].lows_at == opened[i - 1].end_at
+    }
+}
+
+pub spec fn Partition.is_part_of(self, values: [Int]) -> Bool {
+  @count > 0 and @start + @count <= values.size and @values == values[@start..@start + @count]
+}
+
+// Whether a partition's values are stored in the bits, in their smallest form.
+pub spec fn Partition.is_in(self, bits: BitString) -> Bool {
+  opaque
+
+  @has_sizes()
+    and @end_at <= bits.size
+    and (@form is :run
+      or are_written(bits, @lows_at, @form, @values, @count)
+        and are_landmarks(@landmarks, @form, @values, @count))
+}
+
+pub spec fn Partition.has_sizes(self) -> Bool {
+  @count > 0
+    and @values.size == @count
+    and @first == @values[0]
+    and is_rising(@values)
+    and is_smallest(@form, @values)
+    and (@form is :run or @count <= max_count)
+    and @low_width == low_width_of(@form)
+    and @marks_at == @lows_at + @count * @low_width
+    and @end_at == @lows_at + bits_for(@form, @values)
+}
+
+// Where the one for the value at a rank is, among the marks.
+spec fn position_of(form: Form, values: [Int], rank: Int) -> Int {
+  opaque
+
+  offset = (values.get(rank) else 0) - (values.first() else 0)
+  match form {
+    :run => rank
+    :bitmap => offset
+    :elias_fano(low_width) => (offset >> low_width) + rank
+  }
+}
+
+// Whether a partition's bits have the low bits and marks of its first `count` values, and no more.
+spec fn are_written(bits: BitString, at: Int, form: Form, values: [Int], count: Int) -> Bool {
+  opaque
+
+  width = low_width_of(form)
+  marks_at = at + values.size * width
+  0 <= count <= values.size
+    and (every rank in 0..count { has_low_bits(bits, at, width, values, rank) })
+    and (every i in at + count * width..marks_at { not bits.has(i) })
+    and (every rank in 0..count { bits.has(marks_at + position_of(form, values, rank)) })
+    and every i in marks_at..at + bits_for(form, values) {
+      if bits.has(i) {
+        any rank in 0..count { position_of(form, values, rank) == i - marks_at }
+      }
+    }
+}
+
+spec fn has_low_bits(bits: BitString, at: Int, width: Width, values: [Int], rank: Int) -> Bool {
+  opaque
+
+  0 <= rank < values.size
+    and bits.has_field(at + rank * width, width, distance(values[0], values[rank]))
+}
+
+spec fn are_landmarks(
+  landmarks: [u16; landmark_count],
+  form: Form,
+  values: [Int],
+  count: Int,
+) -> Bool {
+  every i in 0..landmark_count {
+    rank = (i + 1) * landmark_spacing
+    landmarks[i] == if rank < count { position_of(form, values, rank) } else { no_landmark }
+  }
+}
+
+pub proof fn has_sizes(partition: Partition, bits: BitString) {
+  require partition.is_in(bits)
+  claim partition.has_sizes() and partition.end_at <= bits.size
+
+  unfold partition.is_in(bits)
+}
+
+proof fn second_part_rises(first: [Int], second: [Int]) {
+  require is_rising(first + second)
+  claim is_rising(second)
+
+  prove every j in 0..second.size {
+    every i in 0..j { second[i] <= second[j] }
+  } by {
+    prove (first + second)[first.size + i] <= (first + second)[first.size + j]
+  }
+}
+
+proof fn shifts_keep_order(a: u64, b: u64, width: Width) {
+  require a <= b
+  claim a >> width <= b >> width by bits
+}
+
+// A value's low bits and its mark are both inside its partition, and the last mark ends it.
+proof fn marks_fit(form: Form, values: [Int], rank: Int) {
+  spec width = low_width_of(form)
+  spec mark_count = bits_for(form, values) - values.size * width
+
+  require form is not :run, 0 <= rank < values.size, is_rising(values), is_smallest(form, values)
+
+  claim 0 <= rank * width and rank * width + width <= values.size * width
+  claim 0 <= position_of(form, values, rank) < mark_count <= 4 * values.size
+  claim position_of(form, values, 0) == 0
+  claim position_of(form, values, values.size - 1) == mark_count - 1
+
+  forms.smallest_has_few_marks(form, values)
+  shifts_keep_order(
+    distance(values[0], values[rank]),
+    distance(values[0], values[values.size - 1]),
+    width,
+  )
+  unfold position_of(form, values, 0)
+  unfold position_of(form, values, rank)
+  unfold position_of(form, values, values.size - 1)
+}
+
+proof fn nothing_is_written(bits: BitString, at: Int, form: Form, values: [Int]) {
+  require values.size * low_width_of(form) <= bits_for(form, values)
+  require every i in at..at + bits_for(form, values) { not bits.has(i) }
+  claim are_written(bits, at, form, values, 0)
+
+  unfold are_written(bits, at, form, values, 0)
+}
+
+proof fn low_bits_stay(
+  before: BitString,
+  after: BitString,
+  at: Size,
+  width: Width,
+  values: [Int],
+  rank: Int,
+  count: Int,
+) {
+  require 0 <= rank < count, has_low_bits(before, at, width, values, rank)
+  require every i in at..at + count * width { after.has(i) == before.has(i) }
+  claim has_low_bits(after, at, width, values, rank)
+
+  prove 0 <= rank * width and rank * width + width <= count * width
+
+  unfold has_low_bits(before, at, width, values, rank)
+  unfold has_low_bits(after, at, width, values, rank)
+}
+
+proof fn one_more_is_written(
+  before: BitString,
+  after: BitString,
+  at: Size,
+  form: Form,
+  values: [Int],
+  rank: Int,
+) {
+  spec width = low_width_of(form)
+  spec field_at = at + rank * width
+  spec mark_at = at + values.size * width + position_of(form, values, rank)
+
+  require form is not :run, 0 <= rank < values.size, is_rising(values), is_smallest(form, values)
+  require are_written(before, at, form, values, rank)
+  require every i in at..at + bits_for(form, values) {
+    after.has(i)
+      == (before.has(i)
+        or i == mark_at
+        or field_at <= i < field_at + width
+          and has_bit(distance(values[0], values[rank]), i - field_at))
+  }
+
+  claim are_written(after, at, form, values, rank + 1)
+
+  marks_fit(form, values, rank)
+  unfold are_written(before, at, form, values, rank)
+  prove every earlier in 0..rank { has_low_bits(after, at, width, values, earlier) } by {
+    low_bits_stay(before, after, at, width, values, earlier, rank)
+  }
+
+  prove has_low_bits(after, at, width, values, rank) by {
+    unfold has_low_bits(after, at, width, values, rank)
+  }
+
+  prove every other in 0..rank + 1 {
+    after.has(at + values.size * width + position_of(form, values, other))
+  } by {
+    marks_fit(form, values, other)
+  }
+
+  unfold are_written(after, at, form, values, rank + 1)
+}
+
+proof fn later_bits_leave_it_alone(partition: Partition, before: BitString, after: BitString) {
+  require partition.is_in(before), before.size <= after.size
+  require every i in 0..before.size { after.has(i) == before.has(i) }
+  claim partition.is_in(after)
+
+  Partition { count, form, low_width, lows_at, marks_at, values, .. } = partition
+  unfold partition.is_in(before)
+  if form is not :run {
+    marks_fit(form, values, 0)
+    unfold are_written(before, lows_at, form, values, count)
+    prove every rank in 0..count { has_low_bits(after, lows_at, low_width, values, rank) } by {
+      low_bits_stay(before, after, lows_at, low_width, values, rank, count)
+    }
+
+    prove every rank in 0..count { after.has(marks_at + position_of(form, values, rank)) } by {
+      marks_fit(form, values, rank)
+    }
+
+    prove are_written(after, lows_at, form, values, count) by {
+      unfold are_written(after, lows_at, form, values, count)
+    }
+  }
+
+  unfold partition.is_in(after)
+}
+
+proof fn runs_join(last: Partition, bits: BitString, values: [Int], longer: Partition) {
+  require last.is_in(bits), last.form is :run
+  require values.size > 0, forms.holds_exactly(:run, values), values[0] == last.first + last.count
+  require longer.count == last.count + values.size, longer.values == last.values + values
+  require identical(longer, Partition { ..last, count: longer.count, values: longer.values })
+  claim longer.is_in(bits)
+
+  has_sizes(last, bits)
+  forms.smallest_has_few_marks(:run, last.values)
+  prove forms.holds_exactly(:run, longer.values)
+  forms.no_form_beats_a_run(longer.values)
+  unfold longer.is_in(bits)
+}
