@@ -16,15 +16,25 @@ pub Decrease is Shown {
 // Builds a Sequence from a stream of values. It encodes them as they come, so the whole stream
 // never has to fit in memory as plain Ints.
 pub type Builder { partitions: Partitions, pending: List<Int>, pub readonly last: Int? }
+  claim is_rising(@partitions.values + @pending) and @last == (@partitions.values + @pending).last()
+  // However long the stream is, less than 128 KB of it is waiting to be encoded.
+  claim 8 * @pending.size < 128 * 1024
+
+// The values that have been accepted, for claims to use.
+pub spec fn Builder.values(self) -> [Int] { @partitions.values + @pending }
 
 pub fn Builder.new() -> Builder {
-  claim result.size() == 0 and result.last is none
+  claim result.values() == [] and result.size() == 0 and result.last is none
 
   Builder { partitions: Partitions.new(), pending: [], last: none }
 }
 
 // Returns the number of values that have been accepted.
-pub fn Builder.size(self) -> Int { @partitions.size + @pending.size }
+pub fn Builder.size(self) -> Int {
+  claim result == @values().size
+
+  @partitions.size + @pending.size
+}
 
 // Adds a value, unless it's below the last one. A refusal changes nothing, so the caller may go on.
 pub fn Builder.push(edit self, value: Int) fails Decrease {
@@ -34,7 +44,7 @@ pub fn Builder.push(edit self, value: Int) fails Decrease {
   }
 
   claim if succeeds {
-    @size() == (old self).size() + 1 and @last == value
+    @values() == (old self).values() + [value] and @size() == (old self).size() + 1 and @last == value
   } else {
     identical(self, old self)
   }
@@ -45,30 +55,38 @@ pub fn Builder.push(edit self, value: Int) fails Decrease {
 
   @pending.push(value)
   @last = value
-  if @pending.size == batch_size { @encode_all_but_last_partition() }
+  if @pending.size == batch_size { encode_all_but_last_partition(edit @partitions, edit @pending) }
 }
 
 pub fn Builder.finish(take self) -> Sequence {
-  claim result.size() == (old self).size()
+  claim result.values() == (old self).values() and result.size() == (old self).size()
 
-  @encode_all_but_last_partition()
-  if not @pending.is_empty() { @partitions.add(@pending) }
-  @partitions.shrink_to_fit()
-  count = @partitions.headers.size
-  by_start = Directory.new(count, number => @partitions.headers[number].start)
-  by_first = Directory.new(count, number => @partitions.headers[number].first)
-  Sequence { partitions: @partitions, by_start, by_first }
+  var partitions = take @partitions, pending = take @pending
+  encode_all_but_last_partition(edit partitions, edit pending)
+  if not pending.is_empty() { partitions.add(pending) }
+  partitions.shrink_to_fit()
+  proof headers_rise(partitions)
+  by_start = Directory.new(partitions.headers.map(header => header.start))
+  by_first = Directory.new(partitions.headers.map(header => header.first))
+  Sequence { partitions, by_start, by_first }
 }
 
 // The last partition stays pending, since the values that come next may belong in it.
-fn Builder.encode_all_but_last_partition(edit self) {
-  claim @size() == (old self).size() and @last == old @last
+fn encode_all_but_last_partition(edit partitions: Partitions, edit pending: List<Int>) {
+  spec all = old partitions.values + old pending
+  proved require is_rising(all)
+  claim partitions.values + pending == all and pending.size <= max_count
 
   var start: Size = 0
-  for cut in choose_cuts(@pending) {
-    @partitions.add(@pending[start..cut])
+  cuts = choose_cuts(pending)
+  for done, cut in cuts {
+    invariant start == (cuts.get(done - 1) else 0) and start <= pending.size
+    invariant partitions.values == all[..old partitions.size + start]
+
+    prove partitions.values + pending[start..cut] == all[..old partitions.size + cut]
+    partitions.add(pending[start..cut])
     start = cut
   }
 
-  @pending.remove_range(0, start)
+  pending.remove_range(0, start)
 }

@@ -11,11 +11,16 @@ part builder, cursor
 import ./storage/bit_string
 import ./storage/cuts { choose_cuts }
 import ./storage/directory { Directory }
-import ./storage/forms { max_count }
-import ./storage/partitions { MarksAhead, Partition, Partitions, Spot, first_spot, no_partition }
+import ./storage/forms { bits_for, is_rising, is_smallest, max_count }
+import ./storage/partitions { MarksAhead, Partition, Partitions, Spot, first_spot, headers_rise, no_partition }
 
 // Integers that never decrease. Make one with `Sequence.of` or a Builder. It can't be changed.
 pub type Sequence { partitions: Partitions, by_start: Directory, by_first: Directory }
+  claim @by_start.keys == @partitions.headers.map(header => Int(header.start))
+  claim @by_first.keys == @partitions.headers.map(header => header.first)
+
+// The values that were put in, for claims to use. They aren't kept as a list.
+pub spec fn Sequence.values(self) -> [Int] { @partitions.values }
 
 // A value, and where it is in its sequence.
 pub data Entry { index: Size, value: Int }
@@ -39,11 +44,11 @@ pub fn Sequence.of(values: [Int]) -> Sequence fails Decrease {
       and value < previous
   }
 
-  claim if succeeds { result.size() == values.size }
+  claim if succeeds { result.values() == values and result.size() == values.size }
 
   var builder = Builder.new()
   for position, value in values {
-    invariant builder.size() == position and builder.last == values[..position].last()
+    invariant builder.values() == values[..position]
 
     builder.push(value)
   }
@@ -52,9 +57,17 @@ pub fn Sequence.of(values: [Int]) -> Sequence fails Decrease {
 }
 
 // Returns the number of values, counting each repeat.
-pub fn Sequence.size(self) -> Size { @partitions.size }
+pub fn Sequence.size(self) -> Size {
+  claim result == @values().size
 
-pub fn Sequence.is_empty(self) -> Bool { @size() == 0 }
+  @partitions.size
+}
+
+pub fn Sequence.is_empty(self) -> Bool {
+  claim result == @values().is_empty()
+
+  @size() == 0
+}
 
 // Returns the value at an index, or none if the index is out of range.
 pub fn Sequence.get(self, index: Int) -> Int? {

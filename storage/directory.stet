@@ -1,5 +1,8 @@
 // Narrows a search of some sorted keys to a few of them, with a single lookup.
 
+must only panic explicitly
+
+import ./forms { is_rising }
 import ./partitions { distance }
 
 // Keys that are evenly spread fall this many to a bucket, or up to twice as many.
@@ -7,32 +10,65 @@ const keys_per_bucket = 2
 
 // Bucket b covers the numbers whose distance from `lowest`, shifted right, is b. `starts[b]` is how
 // many keys are in earlier buckets, and there's one more item, for the end of the last bucket.
-pub type Directory { lowest: Int, shift: Int, starts: List<Size> } where 0 <= shift < 64
+pub type Directory {
+  lowest: Int,
+  shift: Int,
+  starts: List<Size>,
+  pub readonly keys: ProofOnly<List<Int>>,
+} where 0 <= shift < 64
+  claim is_rising(@keys) and @starts.last() == @keys.size
+  claim every key in @keys { @lowest <= key }
+  claim every bucket, start in @starts {
+    start <= @keys.size
+      and every i, key in @keys { (i < start) == (bucket_of(key, @lowest, @shift) < bucket) }
+  }
 
-// The keys are `key(0)` up to `key(count - 1)`, and mustn't decrease.
-pub fn Directory.new(count: Size, key: fn(Int) -> Int) -> Directory {
-  if count == 0 { return Directory { lowest: 0, shift: 0, starts: [0] } }
+spec fn bucket_of(key: Int, lowest: Int, shift: Int) -> Int {
+  require 0 <= shift < 64
 
-  lowest = key(0)
-  span = distance(lowest, key(count - 1))
-  most_buckets = max(count / keys_per_bucket, 2)
+  (key - lowest) >> shift
+}
+
+pub fn Directory.new(keys: [Int]) -> Directory {
+  proved require is_rising(keys)
+  claim result.keys == keys
+  claim terminates
+
+  if keys.is_empty() {
+    return Directory { lowest: 0, shift: 0, starts: [0], keys: proof_only([]) }
+  }
+
+  lowest = keys[0]
+  span = distance(lowest, keys[keys.size - 1])
+  most_buckets = max(keys.size / keys_per_bucket, 2)
   var shift = 0
   while span >> shift >= most_buckets { shift += 1 }
 
   var starts = List<Size>()
   starts.reserve_exact(Int(span >> shift) + 2)
-  for i in 0..count {
-    starts.grow_to(Int(distance(lowest, key(i)) >> shift) + 1, i)
+  for done, key in keys {
+    invariant starts.size
+      == if done == 0 { 0 } else { bucket_of(keys[done - 1], lowest, shift) + 1 }
+    invariant every bucket, start in starts {
+      start <= keys.size
+        and every i, other in keys { (i < start) == (bucket_of(other, lowest, shift) < bucket) }
+    }
+
+    starts.grow_to(Int(distance(lowest, key) >> shift) + 1, done)
   }
 
-  starts.push(count)
-  Directory { lowest, shift, starts }
+  starts.push(keys.size)
+  Directory { lowest, shift, starts, keys: proof_only(keys) }
 }
 
 pub fn Directory.size_in_bytes(self) -> Int { 8 * @starts.size }
 
-// Returns how many keys are below the target. `key` has to be the function that `new` was given.
+// Returns how many keys are below the target. It doesn't keep them, so `key` looks one up.
 pub inline fn Directory.count_below(self, target: Int, key: fn(Int) -> Int) -> Size {
+  proved require every i in 0..@keys.size { key(i) == @keys[i] }
+  claim result <= @keys.size and every i in 0..@keys.size { (i < result) == (@keys[i] < target) }
+  claim terminates
+
   if target <= @lowest { return 0 }
 
   bucket = distance(@lowest, target) >> @shift
@@ -41,6 +77,9 @@ pub inline fn Directory.count_below(self, target: Int, key: fn(Int) -> Int) -> S
   var below = @starts[Int(bucket)]
   var left = @starts[Int(bucket) + 1] - below
   while left > 0 {
+    invariant left >= 0 and below + left <= @keys.size
+    invariant every i in 0..below { @keys[i] < target }
+    invariant every i in below + left..@keys.size { @keys[i] >= target }
     decreases left
 
     is_below = Int(key(below + left / 2) < target)

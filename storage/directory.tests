@@ -1,5 +1,5 @@
 fn expect_counts_agree(keys: [Int], targets: [Int]) {
-  directory = Directory.new(keys.size, i => keys[i])
+  directory = Directory.new(keys)
   for target in targets + keys + keys.map(key => key.saturating_add(1)) {
     expect directory.count_below(target, i => keys[i]) == keys.count(key => key < target)
   }
@@ -18,5 +18,5 @@ test "the keys can span every Int" {
 }
 
 test "its size depends on how many keys there are, and not on how large they are" {
-  expect Directory.new(1000, i => i << 50).size_in_bytes() <= 8 * 501
+  expect Directory.new(List.filled_by(1000, i => i << 50)).size_in_bytes() <= 8 * 501
 }

@@ -254,3 +254,31 @@ proof fn runs_join(last: Partition, bits: BitString, values: [Int], longer: Part
   forms.no_form_beats_a_run(longer.values)
   unfold longer.is_in(bits)
 }
+
+proof fn earlier_ends_first(partitions: Partitions, i: Int, j: Int) {
+  spec opened = partitions.opened
+  require 0 <= i < j < opened.size
+  claim opened[i].start + opened[i].count <= opened[j].start
+  decreases j
+
+  if i < j - 1 { earlier_ends_first(partitions, i, j - 1) }
+}
+
+pub proof fn starts_with_its_first(partitions: Partitions, number: Int) {
+  spec header = partitions.headers[number]
+  require 0 <= number < partitions.headers.size
+  claim header.start < partitions.size and header.first == partitions.values[header.start]
+
+  has_sizes(partitions.opened[number], partitions.bits)
+}
+
+pub proof fn headers_rise(partitions: Partitions) {
+  spec headers = partitions.headers
+  claim every j in 0..headers.size {
+    every i in 0..j { headers[i].start < headers[j].start and headers[i].first <= headers[j].first }
+  } by {
+    earlier_ends_first(partitions, i, j)
+    starts_with_its_first(partitions, i)
+    starts_with_its_first(partitions, j)
+  }
+}
