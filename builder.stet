@@ -44,7 +44,9 @@ pub fn Builder.push(edit self, value: Int) fails Decrease {
   }
 
   claim if succeeds {
-    @values() == (old self).values() + [value] and @size() == (old self).size() + 1 and @last == value
+    @values() == (old self).values() + [value]
+      and @size() == (old self).size() + 1
+      and @last == value
   } else {
     identical(self, old self)
   }
@@ -55,7 +57,9 @@ pub fn Builder.push(edit self, value: Int) fails Decrease {
 
   @pending.push(value)
   @last = value
-  if @pending.size == batch_size { encode_all_but_last_partition(edit @partitions, edit @pending) }
+  if @pending.size == batch_size {
+    encode_all_but_last_partition(edit @partitions, edit @pending)
+  }
 }
 
 pub fn Builder.finish(take self) -> Sequence {

@@ -12,7 +12,10 @@ import ./storage/bit_string
 import ./storage/cuts { choose_cuts }
 import ./storage/directory { Directory }
 import ./storage/forms { bits_for, is_rising, is_smallest, max_count }
-import ./storage/partitions { MarksAhead, Partition, Partitions, Spot, first_spot, headers_rise, no_partition }
+import ./storage/partitions {
+  MarksAhead, Partition, Partitions, Spot, bits_add_up, first_spot, has_sizes, headers_rise,
+  no_partition,
+}
 
 // Integers that never decrease. Make one with `Sequence.of` or a Builder. It can't be changed.
 pub type Sequence { partitions: Partitions, by_start: Directory, by_first: Directory }
@@ -105,11 +108,45 @@ inline fn Sequence.partition_of_index(self, index: Size) -> Size {
 
 // Returns how much the sequence keeps on the heap, including what it uses to find a partition.
 pub fn Sequence.size_in_bytes(self) -> Int {
+  // Beside its bits, each partition takes from 32 to 40 bytes, and the whole up to 64 more.
+  spec bits = @layout().sum(partition => partition.bits)
+  spec count = @layout().size
+  claim bits + 8 * 32 * count <= 8 * result <= bits + 8 * (40 * count + 64)
+
+  proof bits_add_up(@partitions, count)
+  prove bits == @partitions.opened.sum(partition => partition.end_at - partition.lows_at)
   @partitions.size_in_bytes() + @by_start.size_in_bytes() + @by_first.size_in_bytes()
 }
 
 // Describes each partition, in order.
 pub fn Sequence.layout(self) -> List<PartitionInfo> {
+  // Each value is in exactly one partition.
+  claim every number, partition in result {
+    partition.count > 0
+      and partition.start + partition.count == (result.get(number + 1)?.start else @size())
+  }
+
+  claim (result.first()?.start else @size()) == 0
+
+  // No form that can hold a partition's values is smaller than the one that it has.
+  claim every partition in result {
+    end = partition.start + partition.count
+    end <= @size()
+      and is_smallest(partition.form, @values()[partition.start..end])
+      and partition.bits == bits_for(partition.form, @values()[partition.start..end])
+  }
+
+  // Those are the bits that it really takes.
+  claim result.size == @partitions.opened.size and every number, partition in @partitions.opened {
+    result[number].bits == partition.end_at - partition.lows_at
+  }
+
+  prove every partition in @partitions.opened {
+    partition.has_sizes() and partition.lows_at <= partition.end_at
+  } by {
+    has_sizes(partition, @partitions.bits)
+  }
+
   List.filled_by(@partitions.headers.size, number => {
     Partition { start, count, form, lows_at, end_at, .. } = @partitions.open(number)
     PartitionInfo { start, count, form, bits: end_at - lows_at }

@@ -17,6 +17,7 @@ pub type Directory {
   pub readonly keys: ProofOnly<List<Int>>,
 } where 0 <= shift < 64
   claim is_rising(@keys) and @starts.last() == @keys.size
+  claim @starts.size <= max(@keys.size / keys_per_bucket, 2) + 1
   claim every key in @keys { @lowest <= key }
   claim every bucket, start in @starts {
     start <= @keys.size

@@ -101,9 +101,10 @@ spec fn are_landmarks(
 
 pub proof fn has_sizes(partition: Partition, bits: BitString) {
   require partition.is_in(bits)
-  claim partition.has_sizes() and partition.end_at <= bits.size
+  claim partition.has_sizes() and partition.marks_at <= partition.end_at <= bits.size
 
   unfold partition.is_in(bits)
+  if partition.form is not :run { marks_fit(partition.form, partition.values, 0) }
 }
 
 proof fn second_part_rises(first: [Int], second: [Int]) {
@@ -257,8 +258,11 @@ proof fn runs_join(last: Partition, bits: BitString, values: [Int], longer: Part
 
 proof fn earlier_ends_first(partitions: Partitions, i: Int, j: Int) {
   spec opened = partitions.opened
+
   require 0 <= i < j < opened.size
+
   claim opened[i].start + opened[i].count <= opened[j].start
+
   decreases j
 
   if i < j - 1 { earlier_ends_first(partitions, i, j - 1) }
@@ -266,7 +270,9 @@ proof fn earlier_ends_first(partitions: Partitions, i: Int, j: Int) {
 
 pub proof fn starts_with_its_first(partitions: Partitions, number: Int) {
   spec header = partitions.headers[number]
+
   require 0 <= number < partitions.headers.size
+
   claim header.start < partitions.size and header.first == partitions.values[header.start]
 
   has_sizes(partitions.opened[number], partitions.bits)
@@ -275,10 +281,25 @@ pub proof fn starts_with_its_first(partitions: Partitions, number: Int) {
 pub proof fn headers_rise(partitions: Partitions) {
   spec headers = partitions.headers
   claim every j in 0..headers.size {
-    every i in 0..j { headers[i].start < headers[j].start and headers[i].first <= headers[j].first }
+    every i in 0..j {
+      headers[i].start < headers[j].start and headers[i].first <= headers[j].first
+    }
   } by {
     earlier_ends_first(partitions, i, j)
     starts_with_its_first(partitions, i)
     starts_with_its_first(partitions, j)
   }
+}
+
+pub proof fn bits_add_up(partitions: Partitions, count: Int) {
+  spec opened = partitions.opened
+
+  require 0 <= count <= opened.size
+
+  claim opened[..count].sum(partition => partition.end_at - partition.lows_at)
+    == (opened.get(count)?.lows_at else partitions.bits.size)
+
+  decreases count
+
+  if count > 0 { bits_add_up(partitions, count - 1) }
 }
