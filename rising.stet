@@ -74,7 +74,9 @@ pub fn Sequence.is_empty(self) -> Bool {
 
 // Returns the value at an index, or none if the index is out of range.
 pub fn Sequence.get(self, index: Int) -> Int? {
+  claim result == @values().get(index)
   claim (result is not none) == (0 <= index < @size())
+  claim never panics
 
   if not (0 <= index < @size()) { return none }
   partition = @partitions.open(@partition_of_index(index))
@@ -99,10 +101,18 @@ pub fn Sequence.successor(self, target: Int) -> Entry? {
 }
 
 inline fn Sequence.partitions_starting_below(self, target: Int) -> Size {
+  claim result <= @partitions.headers.size
+  claim every number, header in @partitions.headers { (number < result) == (header.first < target) }
+
   @by_first.count_below(target, number => @partitions.headers[number].first)
 }
 
 inline fn Sequence.partition_of_index(self, index: Size) -> Size {
+  spec opened = @partitions.opened
+  proved require index < @size()
+  claim result < opened.size
+    and opened[result].start <= index < opened[result].start + opened[result].count
+
   @by_start.count_below(index + 1, number => @partitions.headers[number].start) - 1
 }
 

@@ -6,10 +6,10 @@
 
 must only panic explicitly
 
-part proofs/layout
+part proofs/layout, proofs/marks
 
 import masks
-import ./bit_string { BitString, Width, lowest_bits }
+import ./bit_string { BitString, Width, count_steps, counts_rise, lowest_bits }
 import ./forms {
   Encoding, Form, Shape, bits_for, is_rising, is_smallest, max_count, smallest_encoding,
 }
@@ -275,13 +275,20 @@ pub inline fn Partitions.open(self, number: Size) -> Partition {
 }
 
 pub inline fn Partition.spot_of_rank(self, bits: BitString, rank: Size) -> Spot {
-  claim result.rank == rank
+  proved require @is_in(bits) and rank < @count
+  claim result.rank == rank and @has_spot(result)
+  claim never panics
 
+  proof has_sizes(self, bits)
+  proof has_landmarks(self, bits)
   if @form is :run { return Spot { rank, position: rank } }
 
   passed = rank / landmark_spacing
   landmark = if passed == 0 { 0 } else { Int(@landmarks[passed - 1]) }
-  Spot { rank, position: bits.find_one(@marks_at + landmark, rank % landmark_spacing) - @marks_at }
+  proof mark_of_rank(self, bits, passed * landmark_spacing)
+  at = bits.find_one(@marks_at + landmark, rank % landmark_spacing)
+  proof only_mark_of_rank(self, bits, rank, at)
+  Spot { rank, position: at - @marks_at }
 }
 
 // The spot can't be the partition's last. `ahead` has to be empty, or what the call that returned
@@ -306,6 +313,13 @@ pub inline fn Partition.spot_after(
 }
 
 pub inline fn Partition.value_at(self, bits: BitString, spot: Spot) -> Int {
+  proved require @is_in(bits) and @has_spot(spot)
+  claim result == @values[spot.rank]
+  claim never panics
+
+  proof has_sizes(self, bits)
+  proof position_gives_offset(self, bits, spot.rank)
+  proof halves_join(@offset_of(spot.rank), @low_width)
   offset = if @form is :elias_fano(_) {
     (u64(spot.position - spot.rank) <<% @low_width) | @low_bits(bits, spot.rank)
   } else {
@@ -317,6 +331,12 @@ pub inline fn Partition.value_at(self, bits: BitString, spot: Spot) -> Int {
 }
 
 inline fn Partition.low_bits(self, bits: BitString, rank: Size) -> u64 {
+  proved require @is_in(bits) and @form is :elias_fano(_) and rank < @count
+  claim result == lowest_bits(@offset_of(rank), @low_width)
+  claim never panics
+
+  proof has_sizes(self, bits)
+  proof low_bits_are_stored(self, bits, rank)
   bits.field(@lows_at + rank * @low_width, @low_width)
 }
 

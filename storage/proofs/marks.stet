@@ -1,0 +1,181 @@
+// Lemmas for reading a partition. They tie the counts of its ones and zeros to its values.
+
+part of partitions
+
+// Whether a spot is where one of the partition's values is.
+pub spec fn Partition.has_spot(self, spot: Spot) -> Bool {
+  spot.rank < @count and spot.position == @position(spot.rank)
+}
+
+spec fn Partition.position(self, rank: Int) -> Int { position_of(@form, @values, rank) }
+
+spec fn Partition.offset_of(self, rank: Int) -> u64 { distance(@first, @values.get(rank) else 0) }
+
+spec fn Partition.mark_count(self) -> Int { @end_at - @marks_at }
+
+// How many of the marks before a position are ones.
+spec fn Partition.ones_before(self, bits: BitString, position: Int) -> Int {
+  bits.ones_before(@marks_at + position) - bits.ones_before(@marks_at)
+}
+
+proof fn position_gives_offset(partition: Partition, bits: BitString, rank: Int) {
+  spec offset = partition.offset_of(rank)
+
+  require partition.is_in(bits), 0 <= rank < partition.count
+
+  claim offset == partition.values[rank] - partition.first
+  claim partition.position(rank)
+    == if partition.form is :elias_fano(_) {
+      (offset >> partition.low_width) + rank
+    } else {
+      Int(offset)
+    }
+
+  has_sizes(partition, bits)
+  forms.smallest_has_few_marks(partition.form, partition.values)
+  unfold position_of(partition.form, partition.values, rank)
+}
+
+proof fn positions_rise(partition: Partition, bits: BitString, i: Int, j: Int) {
+  require partition.is_in(bits), 0 <= i < partition.count, 0 <= j < partition.count
+  claim if i <= j { partition.position(j) - partition.position(i) >= j - i }
+
+  if i <= j {
+    has_sizes(partition, bits)
+    position_gives_offset(partition, bits, i)
+    position_gives_offset(partition, bits, j)
+    forms.smallest_has_few_marks(partition.form, partition.values)
+    shifts_keep_order(partition.offset_of(i), partition.offset_of(j), partition.low_width)
+    if partition.form is :bitmap { forms.distinct_values_spread(partition.values, i, j) }
+  }
+}
+
+proof fn has_landmarks(partition: Partition, bits: BitString) {
+  spec form = partition.form
+
+  require partition.is_in(bits)
+
+  claim partition.position(0) == 0
+  claim if form is :run {
+    every rank in 0..partition.count { partition.position(rank) == rank }
+  } else {
+    are_landmarks(partition.landmarks, form, partition.values, partition.count)
+  }
+
+  unfold partition.is_in(bits)
+  if form is :run {
+    prove every rank in 0..partition.count { partition.position(rank) == rank } by {
+      unfold position_of(form, partition.values, rank)
+    }
+  } else {
+    marks_fit(form, partition.values, 0)
+  }
+}
+
+proof fn low_bits_are_stored(partition: Partition, bits: BitString, rank: Int) {
+  spec at = partition.lows_at + rank * partition.low_width
+
+  require partition.is_in(bits), partition.form is not :run, 0 <= rank < partition.count
+
+  claim partition.lows_at <= at <= partition.marks_at
+  claim bits.has_field(at, partition.low_width, partition.offset_of(rank))
+
+  Partition { count, form, low_width, lows_at, values, .. } = partition
+  unfold partition.is_in(bits)
+  marks_fit(form, values, rank)
+  unfold are_written(bits, lows_at, form, values, count)
+  unfold has_low_bits(bits, lows_at, low_width, values, rank)
+}
+
+proof fn halves_join(offset: u64, width: Width) {
+  claim ((offset >> width) <<% width) | lowest_bits(offset, width) == offset by bits
+}
+
+proof fn ones_are_marks(partition: Partition, bits: BitString, position: Int) {
+  require partition.is_in(bits), partition.form is not :run, 0 <= position < partition.mark_count()
+  claim bits.has(partition.marks_at + position)
+    == any rank in 0..partition.count { partition.position(rank) == position }
+
+  unfold partition.is_in(bits)
+  unfold are_written(bits, partition.lows_at, partition.form, partition.values, partition.count)
+}
+
+// The ones before a position are the marks of that many of the first values.
+proof fn ones_count_ranks(partition: Partition, bits: BitString, position: Int) {
+  spec ones = partition.ones_before(bits, position)
+
+  require partition.is_in(bits), partition.form is not :run, 0 <= position <= partition.mark_count()
+
+  claim 0 <= ones <= partition.count
+  claim every rank in 0..partition.count { (rank < ones) == (partition.position(rank) < position) }
+
+  decreases position
+
+  has_sizes(partition, bits)
+  if position == 0 {
+    prove every rank in 0..partition.count { partition.position(rank) >= 0 } by {
+      marks_fit(partition.form, partition.values, rank)
+    }
+  } else {
+    ones_count_ranks(partition, bits, position - 1)
+    ones_are_marks(partition, bits, position - 1)
+    count_steps(bits, partition.marks_at + position - 1)
+    next = partition.ones_before(bits, position - 1)
+    prove every rank in next + 1..partition.count {
+      partition.position(next) < partition.position(rank)
+    } by {
+      positions_rise(partition, bits, next, rank)
+    }
+
+    if bits.has(partition.marks_at + position - 1) {
+      prove next < partition.count and partition.position(next) == position - 1
+    }
+  }
+}
+
+proof fn has_a_one_for_each_value(partition: Partition, bits: BitString) {
+  require partition.is_in(bits), partition.form is not :run
+  claim partition.position(partition.count - 1) + 1 == partition.mark_count() <= 4 * max_count
+  claim partition.ones_before(bits, partition.mark_count()) == partition.count
+  claim bits.ones_before(partition.end_at) <= bits.ones_before(bits.size)
+  claim bits.zeros_before(partition.end_at) <= bits.zeros_before(bits.size)
+
+  has_sizes(partition, bits)
+  marks_fit(partition.form, partition.values, partition.count - 1)
+  ones_count_ranks(partition, bits, partition.mark_count())
+  counts_rise(bits, partition.end_at, bits.size)
+}
+
+proof fn mark_of_rank(partition: Partition, bits: BitString, rank: Int) {
+  spec position = partition.position(rank)
+
+  require partition.is_in(bits), partition.form is not :run, 0 <= rank < partition.count
+
+  claim 0 <= position < partition.mark_count() and bits.has(partition.marks_at + position)
+  claim partition.ones_before(bits, position) == rank
+  claim partition.ones_before(bits, position + 1) == rank + 1
+  claim bits.ones_before(partition.marks_at) + partition.count <= bits.ones_before(bits.size)
+
+  has_sizes(partition, bits)
+  has_a_one_for_each_value(partition, bits)
+  marks_fit(partition.form, partition.values, rank)
+  ones_are_marks(partition, bits, position)
+  ones_count_ranks(partition, bits, position)
+  if rank > 0 { positions_rise(partition, bits, rank - 1, rank) }
+  count_steps(bits, partition.marks_at + position)
+}
+
+// A one that has `rank` of the partition's ones before it is the mark of that rank.
+proof fn only_mark_of_rank(partition: Partition, bits: BitString, rank: Int, at: Int) {
+  spec mark_at = partition.marks_at + partition.position(rank)
+
+  require partition.is_in(bits), partition.form is not :run, 0 <= rank < partition.count
+  require at >= 0, bits.has(at), bits.ones_before(at) == bits.ones_before(partition.marks_at) + rank
+
+  claim at == mark_at and partition.position(rank) >= 0
+
+  mark_of_rank(partition, bits, rank)
+  count_steps(bits, at)
+  counts_rise(bits, at + 1, mark_at)
+  counts_rise(bits, mark_at + 1, at)
+}
