@@ -14,7 +14,7 @@ import ./storage/directory { Directory }
 import ./storage/forms { bits_for, is_rising, is_smallest, max_count }
 import ./storage/partitions {
   MarksAhead, Partition, Partitions, Spot, bits_add_up, first_spot, has_sizes, headers_rise,
-  no_partition,
+  starts_at_first_spot, starts_with_its_first, no_partition,
 }
 
 // Integers that never decrease. Make one with `Sequence.of` or a Builder. It can't be changed.
@@ -86,10 +86,21 @@ pub fn Sequence.get(self, index: Int) -> Int? {
 
 // Finds the first value at or above the target. If that value is repeated, this is its first index.
 pub fn Sequence.successor(self, target: Int) -> Entry? {
+  claim (result is none) == every value in @values() { value < target }
+  claim if result is some(found) {
+    @values().get(found.index) == found.value
+      and found.value >= target
+      and every i in 0..found.index { @values()[i] < target }
+  }
+
+  claim never panics
+
   // A partition that starts with the target may not have its first copy, so look in the one before.
   below = @partitions_starting_below(target)
+  proof if below < @partitions.headers.size { starts_with_its_first(@partitions, below) }
   if below > 0 {
     partition = @partitions.open(below - 1)
+    proof starts_at_first_spot(partition, @partitions.bits)
     if partition.seek(@partitions.bits, first_spot, target) is some(spot) {
       value = partition.value_at(@partitions.bits, spot)
       return Entry { index: partition.start + spot.rank, value }

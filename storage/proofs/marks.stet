@@ -72,6 +72,14 @@ proof fn has_landmarks(partition: Partition, bits: BitString) {
   }
 }
 
+pub proof fn starts_at_first_spot(partition: Partition, bits: BitString) {
+  require partition.is_in(bits)
+  claim partition.has_spot(first_spot) and partition.values.first() == partition.first
+
+  has_sizes(partition, bits)
+  has_landmarks(partition, bits)
+}
+
 proof fn low_bits_are_stored(partition: Partition, bits: BitString, rank: Int) {
   spec at = partition.lows_at + rank * partition.low_width
 
