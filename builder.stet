@@ -65,30 +65,30 @@ pub fn Builder.push(edit self, value: Int) fails Decrease {
 pub fn Builder.finish(take self) -> Sequence {
   claim result.values() == (old self).values() and result.size() == (old self).size()
 
-  var partitions = take @partitions, pending = take @pending
-  encode_all_but_last_partition(edit partitions, edit pending)
-  if not pending.is_empty() { partitions.add(pending) }
-  partitions.shrink_to_fit()
-  proof headers_rise(partitions)
-  by_start = Directory.new(partitions.headers.map(header => header.start))
-  by_first = Directory.new(partitions.headers.map(header => header.first))
-  Sequence { partitions, by_start, by_first }
+  var encoded = take @partitions, pending = take @pending
+  encode_all_but_last_partition(edit encoded, edit pending)
+  if not pending.is_empty() { encoded.add(pending) }
+  encoded.shrink_to_fit()
+  proof partitions.headers_rise(encoded)
+  by_start = Directory.new(encoded.headers.map(header => header.start))
+  by_first = Directory.new(encoded.headers.map(header => header.first))
+  Sequence { partitions: encoded, by_start, by_first }
 }
 
 // The last partition stays pending, since the values that come next may belong in it.
-fn encode_all_but_last_partition(edit partitions: Partitions, edit pending: List<Int>) {
-  spec all = old partitions.values + old pending
+fn encode_all_but_last_partition(edit encoded: Partitions, edit pending: List<Int>) {
+  spec all = old encoded.values + old pending
   proved require is_rising(all)
-  claim partitions.values + pending == all and pending.size <= max_count
+  claim encoded.values + pending == all and pending.size <= max_count
 
   var start: Size = 0
   cuts = choose_cuts(pending)
   for done, cut in cuts {
     invariant start == (cuts.get(done - 1) else 0) and start <= pending.size
-    invariant partitions.values == all[..old partitions.size + start]
+    invariant encoded.values == all[..old encoded.size + start]
 
-    prove partitions.values + pending[start..cut] == all[..old partitions.size + cut]
-    partitions.add(pending[start..cut])
+    prove encoded.values + pending[start..cut] == all[..old encoded.size + cut]
+    encoded.add(pending[start..cut])
     start = cut
   }
 

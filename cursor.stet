@@ -13,13 +13,30 @@ pub type Cursor {
   spot: Spot,
   ahead: MarksAhead = MarksAhead {},
 }
-  claim every pub method { @index >= old @index }
+  claim @index <= @sequence.size()
+  claim if @index < @sequence.size() {
+    @value == @sequence.values()[@index]
+      and @index == @partition.start + @spot.rank
+      and @number < @sequence.partitions.opened.size
+      and identical(@partition, @sequence.partitions.opened[@number])
+      and @partition.has_spot(@spot)
+      and (@partition.form is :run
+        or @partition.is_ahead_of(@sequence.partitions.bits, @ahead, @spot))
+  }
+  // A cursor never moves backward, or to another sequence.
+  claim every method { @index >= old @index and identical(@sequence, old @sequence) }
+
+// The values of the cursor's sequence, for claims to use.
+pub spec fn Cursor.values(self) -> [Int] { @sequence.values() }
 
 // Returns a cursor that stands on the first value.
 pub fn Sequence.cursor(self) -> Cursor {
-  claim result.index == 0
+  claim result.index == 0 and result.values() == @values()
+  claim never panics
 
   partition = if @is_empty() { no_partition } else { @partitions.open(0) }
+  proof if not @is_empty() { partitions.starts_at_first_spot(partition, @partitions.bits) }
+  proof partitions.nothing_is_ahead(partition, @partitions.bits, first_spot)
   Cursor {
     sequence: self,
     index: 0,
@@ -30,21 +47,33 @@ pub fn Sequence.cursor(self) -> Cursor {
   }
 }
 
-pub fn Cursor.is_done(self) -> Bool { @index == @sequence.size() }
+pub fn Cursor.is_done(self) -> Bool {
+  claim result == (@index == @values().size)
+
+  @index == @sequence.size()
+}
 
 // Returns the value that the cursor stands on, without moving.
 pub fn Cursor.peek(self) -> Entry? {
+  claim result?.value == @values().get(@index)
+  claim if result is some(entry) { entry.index == @index }
+
   if @is_done() { none } else { Entry { index: @index, value: @value } }
 }
 
 pub Cursor is Iterator {
   // Returns the value that the cursor stands on, and moves to the one after it.
   fn next(edit self) -> Int? {
+    claim result == @values().get(old @index) and @index == min(old @index + 1, @values().size)
+    claim never panics
+
     if @is_done() { return none }
 
     value = @value
     if @spot.rank + 1 < @partition.count {
-      @move_to(@partition.spot_after(@sequence.partitions.bits, @spot, edit @ahead))
+      var ahead = copy @ahead
+      spot = @partition.spot_after(@sequence.partitions.bits, @spot, edit ahead)
+      @move_to(spot, ahead)
     } else {
       @enter_partition(@number + 1)
     }
@@ -57,6 +86,12 @@ pub Cursor is Iterator {
 // passing it. So a cursor that's already on such a value stays where it is. If there's no such
 // value, the cursor moves past the end.
 pub fn Cursor.skip_to(edit self, target: Int) -> Entry? {
+  claim result == @peek()
+
+  // It passes only values that are below the target, and all of those.
+  claim every i in old @index..@index { @values()[i] < target }
+  claim @index == @values().size or @values()[@index] >= target
+  claim never panics
   claim if (old self).peek() is some(entry) and entry.value >= target {
     result == entry and @index == entry.index
   }
@@ -73,18 +108,21 @@ pub fn Cursor.skip_to(edit self, target: Int) -> Entry? {
     @enter_partition(@number + 1)
   }
 
+  prove @values()[@index - 1] < target
   @peek()
 }
 
 // Moves to an index, and returns the value there without passing it. A cursor that's already at or
 // beyond the index stays where it is. An index that's too large moves it past the end.
 pub fn Cursor.skip_to_index(edit self, index: Int) -> Entry? {
+  claim result == @peek() and @index == max(old @index, min(index, @values().size))
+  claim never panics
   claim if index <= old @index { result == (old self).peek() and @index == old @index }
 
   if index <= @index { return @peek() }
 
   if index >= @sequence.size() {
-    @advance_index(@sequence.size())
+    @index = @sequence.size()
     return none
   }
 
@@ -96,32 +134,53 @@ pub fn Cursor.skip_to_index(edit self, index: Int) -> Entry? {
   @peek()
 }
 
-// Moves to the first value of a partition, or past the end if there's no such partition.
+// Moves to the first value of a later partition, or past the end if there's no such partition.
 fn Cursor.enter_partition(edit self, number: Size) {
-  if number == @sequence.partitions.headers.size { return @advance_index(@sequence.size()) }
+  spec headers = (old @sequence).partitions.headers
+  proved require not @is_done() and @number < number <= headers.size
+  claim @index == (headers.get(number)?.start else @sequence.size())
+  claim number == headers.size
+    or @number == number
+      and @value == headers[number].first
+      and @spot == first_spot
+      and not @is_done()
+  claim never panics
 
+  if number == @sequence.partitions.headers.size {
+    @index = @sequence.size()
+    return
+  }
+
+  partition = @sequence.partitions.open(number)
+  proof partitions.earlier_ends_first(@sequence.partitions, @number, number)
+  proof partitions.starts_at_first_spot(partition, @sequence.partitions.bits)
+  proof partitions.nothing_is_ahead(partition, @sequence.partitions.bits, first_spot)
   @number = number
-  @partition = @sequence.partitions.open(number)
+  @partition = partition
   @spot = first_spot
   @ahead = MarksAhead {}
-  @value = @partition.first
-  @advance_index(@partition.start)
+  @value = partition.first
+  @index = partition.start
 }
 
 inline fn Cursor.jump_to(edit self, spot: Spot) {
-  @ahead = MarksAhead {}
-  @move_to(spot)
+  proved require not @is_done() and @partition.has_spot(spot) and spot.rank >= @spot.rank
+  claim @index == old @partition.start + spot.rank and not @is_done()
+  claim never panics
+
+  proof partitions.nothing_is_ahead(@partition, @sequence.partitions.bits, spot)
+  @move_to(spot, MarksAhead {})
 }
 
-inline fn Cursor.move_to(edit self, spot: Spot) {
-  @spot = spot
+inline fn Cursor.move_to(edit self, spot: Spot, ahead: MarksAhead) {
+  proved require not @is_done() and @partition.has_spot(spot) and spot.rank >= @spot.rank
+  proved require @partition.form is :run
+    or @partition.is_ahead_of(@sequence.partitions.bits, ahead, spot)
+  claim @index == old @partition.start + spot.rank and not @is_done()
+  claim never panics
+
   @value = @partition.value_at(@sequence.partitions.bits, spot)
-  @advance_index(@partition.start + spot.rank)
-}
-
-// Every move ends here, so a bug in a search would panic before it could take a cursor backward.
-inline fn Cursor.advance_index(edit self, index: Size) {
-  require index >= @index
-
-  @index = index
+  @spot = spot
+  @ahead = ahead
+  @index = @partition.start + spot.rank
 }

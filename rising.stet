@@ -12,10 +12,7 @@ import ./storage/bit_string
 import ./storage/cuts { choose_cuts }
 import ./storage/directory { Directory }
 import ./storage/forms { bits_for, is_rising, is_smallest, max_count }
-import ./storage/partitions {
-  MarksAhead, Partition, Partitions, Spot, bits_add_up, first_spot, has_sizes, headers_rise,
-  starts_at_first_spot, starts_with_its_first, no_partition,
-}
+import ./storage/partitions { MarksAhead, Partition, Partitions, Spot, first_spot, no_partition }
 
 // Integers that never decrease. Make one with `Sequence.of` or a Builder. It can't be changed.
 pub type Sequence { partitions: Partitions, by_start: Directory, by_first: Directory }
@@ -97,10 +94,10 @@ pub fn Sequence.successor(self, target: Int) -> Entry? {
 
   // A partition that starts with the target may not have its first copy, so look in the one before.
   below = @partitions_starting_below(target)
-  proof if below < @partitions.headers.size { starts_with_its_first(@partitions, below) }
+  proof if below < @partitions.headers.size { partitions.starts_with_its_first(@partitions, below) }
   if below > 0 {
     partition = @partitions.open(below - 1)
-    proof starts_at_first_spot(partition, @partitions.bits)
+    proof partitions.starts_at_first_spot(partition, @partitions.bits)
     if partition.seek(@partitions.bits, first_spot, target) is some(spot) {
       value = partition.value_at(@partitions.bits, spot)
       return Entry { index: partition.start + spot.rank, value }
@@ -134,7 +131,7 @@ pub fn Sequence.size_in_bytes(self) -> Int {
   spec count = @layout().size
   claim bits + 8 * 32 * count <= 8 * result <= bits + 8 * (40 * count + 64)
 
-  proof bits_add_up(@partitions, count)
+  proof partitions.bits_add_up(@partitions, count)
   prove bits == @partitions.opened.sum(partition => partition.end_at - partition.lows_at)
   @partitions.size_in_bytes() + @by_start.size_in_bytes() + @by_first.size_in_bytes()
 }
@@ -165,7 +162,7 @@ pub fn Sequence.layout(self) -> List<PartitionInfo> {
   prove every partition in @partitions.opened {
     partition.has_sizes() and partition.lows_at <= partition.end_at
   } by {
-    has_sizes(partition, @partitions.bits)
+    partitions.has_sizes(partition, @partitions.bits)
   }
 
   List.filled_by(@partitions.headers.size, number => {

@@ -6,7 +6,7 @@
 
 must only panic explicitly
 
-part proofs/layout, proofs/marks, proofs/seeking
+part proofs/layout, proofs/marks, proofs/seeking, proofs/stepping
 
 import masks
 import ./bit_string { BitString, Width, count_steps, counts_rise, lowest_bits }
@@ -291,23 +291,45 @@ pub inline fn Partition.spot_of_rank(self, bits: BitString, rank: Size) -> Spot 
   Spot { rank, position: at - @marks_at }
 }
 
-// The spot can't be the partition's last. `ahead` has to be empty, or what the call that returned
-// this spot left in it.
+// Whether `ahead` is empty, or has the ones that come next after a spot.
+pub spec fn Partition.is_ahead_of(self, bits: BitString, ahead: MarksAhead, spot: Spot) -> Bool {
+  opaque
+
+  ahead.word == 0
+    or ahead.position <= spot.position and every k in 0..64 {
+      has_bit(ahead.word, k)
+        == (ahead.position + k > spot.position and bits.has(@marks_at + ahead.position + k))
+    }
+}
+
 pub inline fn Partition.spot_after(
   self,
   bits: BitString,
   spot: Spot,
   edit ahead: MarksAhead,
 ) -> Spot {
+  proved require @is_in(bits) and @has_spot(spot) and spot.rank + 1 < @count
+  proved require @form is :run or @is_ahead_of(bits, ahead, spot)
+  claim result.rank == spot.rank + 1 and @has_spot(result)
+  claim @form is :run or @is_ahead_of(bits, ahead, result)
+  claim never panics
+
+  proof has_sizes(self, bits)
+  proof has_landmarks(self, bits)
   rank = spot.rank + 1
   if @form is :run { return Spot { rank, position: rank } }
 
+  proof mark_of_rank(self, bits, spot.rank)
   if ahead.word == 0 {
     at = bits.next_one(@marks_at + spot.position + 1)
     ahead = MarksAhead { position: at - @marks_at, word: bits.window(at) }
+    proof window_starts_with_next_mark(self, bits, spot, ahead)
+  } else {
+    proof next_mark_is_ahead(self, bits, spot, ahead)
   }
 
   position = ahead.position + ahead.word.trailing_zeros()
+  proof clearing_moves_ahead(self, bits, ahead, Spot { rank, position })
   ahead.word = masks.clear_first_set_bit(ahead.word)
   Spot { rank, position }
 }

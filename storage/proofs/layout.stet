@@ -256,7 +256,7 @@ proof fn runs_join(last: Partition, bits: BitString, values: [Int], longer: Part
   unfold longer.is_in(bits)
 }
 
-proof fn earlier_ends_first(partitions: Partitions, i: Int, j: Int) {
+pub proof fn earlier_ends_first(partitions: Partitions, i: Int, j: Int) {
   spec opened = partitions.opened
 
   require 0 <= i < j < opened.size
