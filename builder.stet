@@ -38,6 +38,7 @@ pub fn Builder.size(self) -> Int {
 
 // Adds a value, unless it's below the last one. A refusal changes nothing, so the caller may go on.
 pub fn Builder.push(edit self, value: Int) fails Decrease {
+  claim never panics except [partitions.too_many_values]
   claim fails == (old @last is some(previous) and value < previous)
   claim if fails Decrease(refusal) {
     refusal.position == @size() and refusal.previous == @last and refusal.value == value
@@ -63,6 +64,7 @@ pub fn Builder.push(edit self, value: Int) fails Decrease {
 }
 
 pub fn Builder.finish(take self) -> Sequence {
+  claim never panics except [partitions.too_many_values]
   claim result.values() == (old self).values() and result.size() == (old self).size()
 
   var encoded = take @partitions, pending = take @pending

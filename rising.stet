@@ -6,6 +6,11 @@
 
 pub module
 
+// These cover storage/ too. The only panic that's left is `too_many_values`.
+must only panic explicitly
+must terminate
+must be proved
+
 part builder, cursor
 
 import ./storage/bit_string
@@ -35,6 +40,7 @@ pub type Width = bit_string.Width
 pub data PartitionInfo { start: Size, count: Size, form: Form, bits: Size }
 
 pub fn Sequence.of(values: [Int]) -> Sequence fails Decrease {
+  claim never panics except [partitions.too_many_values]
   claim fails == not values.is_sorted()
   claim if fails Decrease { position, previous, value } {
     0 < position < values.size
@@ -111,8 +117,9 @@ pub fn Sequence.successor(self, target: Int) -> Entry? {
 inline fn Sequence.partitions_starting_below(self, target: Int) -> Size {
   claim result <= @partitions.headers.size
   claim every number, header in @partitions.headers { (number < result) == (header.first < target) }
+  claim never panics
 
-  @by_first.count_below(target, number => @partitions.headers[number].first)
+  @by_first.count_below(target, @partitions.headers, header => header.first)
 }
 
 inline fn Sequence.partition_of_index(self, index: Size) -> Size {
@@ -121,7 +128,9 @@ inline fn Sequence.partition_of_index(self, index: Size) -> Size {
   claim result < opened.size
     and opened[result].start <= index < opened[result].start + opened[result].count
 
-  @by_start.count_below(index + 1, number => @partitions.headers[number].start) - 1
+  claim never panics
+
+  @by_start.count_below(index + 1, @partitions.headers, header => header.start) - 1
 }
 
 // Returns how much the sequence keeps on the heap, including what it uses to find a partition.

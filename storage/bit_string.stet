@@ -1,7 +1,5 @@
 // A growable string of bits, which can be read as packed fields or searched for its ones and zeros.
 
-must only panic explicitly
-
 part proofs/bit_string, proofs/words
 
 // How many bits a field has.

@@ -4,8 +4,6 @@
 // regular grid and wherever the density changes, and finds the cheapest way through those, counting
 // each partition's header as well as its bits. A poor choice here can only waste space.
 
-must only panic explicitly
-
 import ./forms { Shape, max_count, smallest_encoding }
 import ./partitions { distance, header_bytes }
 

@@ -1,7 +1,5 @@
 // Narrows a search of some sorted keys to a few of them, with a single lookup.
 
-must only panic explicitly
-
 import ./forms { is_rising }
 import ./partitions { distance }
 
@@ -64,10 +62,11 @@ pub fn Directory.new(keys: [Int]) -> Directory {
 
 pub fn Directory.size_in_bytes(self) -> Int { 8 * @starts.size }
 
-// Returns how many keys are below the target. It doesn't keep them, so `key` looks one up.
-pub inline fn Directory.count_below(self, target: Int, key: fn(Int) -> Int) -> Size {
-  proved require every i in 0..@keys.size { key(i) == @keys[i] }
+// Returns how many keys are below the target. It doesn't keep them, so it reads them from `items`.
+pub inline fn Directory.count_below<T>(self, target: Int, items: [T], key: fn(T) -> Int) -> Size {
+  proved require items.size == @keys.size and every i, item in items { key(item) == @keys[i] }
   claim result <= @keys.size and every i in 0..@keys.size { (i < result) == (@keys[i] < target) }
+  claim never panics
   claim terminates
 
   if target <= @lowest { return 0 }
@@ -83,7 +82,7 @@ pub inline fn Directory.count_below(self, target: Int, key: fn(Int) -> Int) -> S
     invariant every i in below + left..@keys.size { @keys[i] >= target }
     decreases left
 
-    is_below = Int(key(below + left / 2) < target)
+    is_below = Int(key(items[below + left / 2]) < target)
     below += is_below * (left / 2 + 1)
     left = (left - is_below) / 2
   }

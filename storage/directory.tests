@@ -1,7 +1,7 @@
 fn expect_counts_agree(keys: [Int], targets: [Int]) {
   directory = Directory.new(keys)
   for target in targets + keys + keys.map(key => key.saturating_add(1)) {
-    expect directory.count_below(target, i => keys[i]) == keys.count(key => key < target)
+    expect directory.count_below(target, keys, key => key) == keys.count(key => key < target)
   }
 }
 

@@ -7,8 +7,6 @@
 //   Elias-Fano  the low bits of each offset, side by side, and then the high bits as gaps: for each
 //               offset, as many zeros as its high bits have risen by, and then a one
 
-must only panic explicitly
-
 part proofs/forms
 
 import ./bit_string { Width }

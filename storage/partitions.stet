@@ -4,8 +4,6 @@
 // the code that finds it. Here both are called the partition's marks. A value's rank is its index
 // within the partition, and its position is where its one is among the marks.
 
-must only panic explicitly
-
 part proofs/layout, proofs/marks, proofs/seeking, proofs/stepping
 
 import masks
