@@ -41,6 +41,9 @@ pub fn choose_cuts(values: [Int]) -> List<Size> {
   for done, candidate in candidates[1..] {
     invariant routes.size == done + 1 and are_routes(routes, candidates)
 
+    // This is short enough for `stet add` to see that the next loop ends.
+    invariant every i in 1..routes.size { routes[i].previous < i }
+
     routes.push(cheapest_route(values, candidates, routes, candidate))
   }
 
@@ -90,6 +93,7 @@ spec fn is_route_to(route: Route, end: Int, candidates: [Candidate]) -> Bool {
 // The first candidate is at the start of the values, and the last is at their end.
 fn find_candidates(values: [Int]) -> List<Candidate> {
   claim are_candidates(result) and result.last()?.at == values.size
+  claim every i in 1..result.size { result[i].grid_before < i }
 
   var candidates = List<Candidate>(), distinct_from: Size = 0, grid_before: Size = 0, edges = 0
   for at, value in values {
@@ -129,7 +133,7 @@ inline fn stands_out(gap: u64, neighbors_span: u64) -> Bool {
 }
 
 // `routes` has a route to each candidate that comes before `end`.
-fn cheapest_route(
+inline fn cheapest_route(
   values: [Int],
   candidates: [Candidate],
   routes: [Route],
@@ -138,6 +142,7 @@ fn cheapest_route(
   proved require are_candidates(candidates) and are_routes(routes, candidates)
   proved require candidates.get(routes.size) == end and end.at <= values.size
   claim is_route_to(result, routes.size, candidates)
+  claim result.previous < routes.size
 
   var best = Route { bits: Int.max_value(), previous: routes.size - 1 }
   var previous = routes.size
