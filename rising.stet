@@ -139,6 +139,7 @@ pub fn Sequence.size_in_bytes(self) -> Int {
   spec bits = @layout().sum(partition => partition.bits)
   spec count = @layout().size
   claim bits + 8 * 32 * count <= 8 * result <= bits + 8 * (40 * count + 64)
+  claim never panics
 
   proof partitions.bits_add_up(@partitions, count)
   prove bits == @partitions.opened.sum(partition => partition.end_at - partition.lows_at)
@@ -147,6 +148,8 @@ pub fn Sequence.size_in_bytes(self) -> Int {
 
 // Describes each partition, in order.
 pub fn Sequence.layout(self) -> List<PartitionInfo> {
+  claim never panics
+
   // Each value is in exactly one partition.
   claim every number, partition in result {
     partition.count > 0

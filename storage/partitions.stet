@@ -185,7 +185,7 @@ fn write_values(
   form: Form,
   values: [Int],
 ) -> [u16; landmark_count] {
-  proved require 1 <= values.size <= max_count and is_rising(values) and is_smallest(form, values)
+  proved require values.size <= max_count and is_form_for(form, values)
   proved require bits.size == at + bits_for(form, values)
   proved require every i in at..bits.size { not bits.has(i) }
   claim bits.size == old bits.size and every i in 0..at { bits.has(i) == (old bits).has(i) }

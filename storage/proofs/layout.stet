@@ -51,6 +51,20 @@ pub spec fn Partition.has_sizes(self) -> Bool {
     and @end_at == @lows_at + bits_for(@form, @values)
 }
 
+// Whether some values can be a partition in this form. A proof's numbers have no limit of their
+// own.
+spec fn is_form_for(form: Form, values: [Int]) -> Bool {
+  values.size > 0
+    and is_rising(values)
+    and values[values.size - 1] - values[0] <= u64.max_value()
+    and is_smallest(form, values)
+}
+
+spec fn offset_at(values: [Int], rank: Int) -> u64 {
+  offset = (values.get(rank) else 0) - (values.first() else 0)
+  if 0 <= offset <= u64.max_value() { u64(offset) } else { 0 }
+}
+
 // Where the one for the value at a rank is, among the marks.
 spec fn position_of(form: Form, values: [Int], rank: Int) -> Int {
   opaque
@@ -83,8 +97,7 @@ spec fn are_written(bits: BitString, at: Int, form: Form, values: [Int], count: 
 spec fn has_low_bits(bits: BitString, at: Int, width: Width, values: [Int], rank: Int) -> Bool {
   opaque
 
-  0 <= rank < values.size
-    and bits.has_field(at + rank * width, width, distance(values[0], values[rank]))
+  0 <= rank < values.size and bits.has_field(at + rank * width, width, offset_at(values, rank))
 }
 
 spec fn are_landmarks(
@@ -128,7 +141,7 @@ proof fn marks_fit(form: Form, values: [Int], rank: Int) {
   spec width = low_width_of(form)
   spec mark_count = bits_for(form, values) - values.size * width
 
-  require form is not :run, 0 <= rank < values.size, is_rising(values), is_smallest(form, values)
+  require form is not :run, 0 <= rank < values.size, is_form_for(form, values)
 
   claim 0 <= rank * width and rank * width + width <= values.size * width
   claim 0 <= position_of(form, values, rank) < mark_count <= 4 * values.size
@@ -136,11 +149,7 @@ proof fn marks_fit(form: Form, values: [Int], rank: Int) {
   claim position_of(form, values, values.size - 1) == mark_count - 1
 
   forms.smallest_has_few_marks(form, values)
-  shifts_keep_order(
-    distance(values[0], values[rank]),
-    distance(values[0], values[values.size - 1]),
-    width,
-  )
+  shifts_keep_order(offset_at(values, rank), offset_at(values, values.size - 1), width)
   unfold position_of(form, values, 0)
   unfold position_of(form, values, rank)
   unfold position_of(form, values, values.size - 1)
@@ -185,14 +194,13 @@ proof fn one_more_is_written(
   spec field_at = at + rank * width
   spec mark_at = at + values.size * width + position_of(form, values, rank)
 
-  require form is not :run, 0 <= rank < values.size, is_rising(values), is_smallest(form, values)
+  require form is not :run, 0 <= rank < values.size, is_form_for(form, values)
   require are_written(before, at, form, values, rank)
   require every i in at..at + bits_for(form, values) {
     after.has(i)
       == (before.has(i)
         or i == mark_at
-        or field_at <= i < field_at + width
-          and has_bit(distance(values[0], values[rank]), i - field_at))
+        or field_at <= i < field_at + width and has_bit(offset_at(values, rank), i - field_at))
   }
 
   claim are_written(after, at, form, values, rank + 1)

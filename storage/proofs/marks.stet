@@ -9,7 +9,7 @@ pub spec fn Partition.has_spot(self, spot: Spot) -> Bool {
 
 spec fn Partition.position(self, rank: Int) -> Int { position_of(@form, @values, rank) }
 
-spec fn Partition.offset_of(self, rank: Int) -> u64 { distance(@first, @values.get(rank) else 0) }
+spec fn Partition.offset_of(self, rank: Int) -> u64 { offset_at(@values, rank) }
 
 spec fn Partition.mark_count(self) -> Int { @end_at - @marks_at }
 

@@ -1,0 +1,33 @@
+#!/bin/sh
+# Adds the package to a new project, and proves a claim there that rests on the package's claims.
+# An importer proves those again, and that can fail even though they're proved here.
+set -e
+package=$(cd "$(dirname "$0")/.." && pwd)
+project=$(mktemp -d)
+trap 'rm -rf "$project"' EXIT
+cd "$project"
+stet new . tool empty
+stet add "$package" local/rising
+rm -f src/*.tests
+cat > src/main.stet <<'STET'
+import local/rising { Sequence }
+
+fn read_back(values: [Int], index: Int) -> Int? {
+  claim if succeeds { result == values.get(index) }
+
+  Sequence.of(values).get(index)
+}
+
+fn first_from(values: [Int], target: Int) -> Int? {
+  claim if succeeds and result is some(value) { value >= target and values.has(value) }
+
+  sequence = Sequence.of(values)
+  var cursor = sequence.cursor()
+  _ = cursor.next()
+  _ = cursor.skip_to_index(2)
+  (cursor.skip_to(target) else sequence.successor(target))?.value
+}
+
+fn main() { Console.print("{read_back([1, 5], 1) else 0} {first_from([1, 5], 2) else 0}") }
+STET
+stet prove --thorough
