@@ -89,7 +89,6 @@ fn encode_all_but_last_partition(edit encoded: Partitions, edit pending: List<In
     invariant start == (cuts.get(done - 1) else 0) and start <= pending.size
     invariant encoded.values == all[..old encoded.size + start]
 
-    prove encoded.values + pending[start..cut] == all[..old encoded.size + cut]
     encoded.add(pending[start..cut])
     start = cut
   }

@@ -36,7 +36,6 @@ pub fn Sequence.cursor(self) -> Cursor {
 
   partition = if @is_empty() { no_partition } else { @partitions.open(0) }
   proof if not @is_empty() { partitions.starts_at_first_spot(partition, @partitions.bits) }
-  proof partitions.nothing_is_ahead(partition, @partitions.bits, first_spot)
   Cursor {
     sequence: self,
     index: 0,
@@ -152,9 +151,7 @@ fn Cursor.enter_partition(edit self, number: Size) {
   }
 
   partition = @sequence.partitions.open(number)
-  proof partitions.earlier_ends_first(@sequence.partitions, @number, number)
   proof partitions.starts_at_first_spot(partition, @sequence.partitions.bits)
-  proof partitions.nothing_is_ahead(partition, @sequence.partitions.bits, first_spot)
   @number = number
   @partition = partition
   @spot = first_spot
@@ -168,7 +165,6 @@ inline fn Cursor.jump_to(edit self, spot: Spot) {
   claim @index == old @partition.start + spot.rank and not @is_done()
   claim never panics
 
-  proof partitions.nothing_is_ahead(@partition, @sequence.partitions.bits, spot)
   @move_to(spot, MarksAhead {})
 }
 

@@ -142,7 +142,6 @@ pub fn Sequence.size_in_bytes(self) -> Int {
   claim never panics
 
   proof partitions.bits_add_up(@partitions, count)
-  prove bits == @partitions.opened.sum(partition => partition.end_at - partition.lows_at)
   @partitions.size_in_bytes() + @by_start.size_in_bytes() + @by_first.size_in_bytes()
 }
 

@@ -79,7 +79,6 @@ pub inline fn BitString.write_field(edit self, at: Size, width: Width, number: u
   }
 
   field = lowest_bits(number, width)
-  proof spread_over_two_words(@words[at / 64], @words[at / 64 + 1], at % 64, width, number)
   @words[at / 64] |= field <<% (at % 64)
   @words[at / 64 + 1] |= (field >> 1) >> (63 - at % 64)
 }
@@ -99,8 +98,6 @@ pub inline fn BitString.field(self, at: Size, width: Width) -> u64 {
 pub inline fn BitString.window(self, at: Size) -> u64 {
   proved require at <= @size
   claim every k in 0..64 { has_bit(result, k) == @has(at + k) }
-
-  proof joined_from_two_words(@words[at / 64], @words[at / 64 + 1], at % 64)
 
   // The second word is shifted in two steps, because a single shift can't be by 64.
   (@words[at / 64] >> (at % 64)) | ((@words[at / 64 + 1] <<% 1) <<% (63 - at % 64))
@@ -135,11 +132,8 @@ inline fn BitString.find_bit(self, start: Size, skipped: Size, flip: u64) -> Siz
 
   var index = start / 64, left = skipped
   var word = (@words[index] ^ flip) & (u64.max_value() <<% (start % 64))
-  proof word_has_matches(self, index, start % 64, flip)
   proof word_counts_matches(self, word, index, start % 64, flip, 64)
   while word.count_ones() <= left {
-    invariant start / 64 <= index <= @size / 64
-    invariant @are_matches(word, index, max(start - 64 * index, 0), flip)
     invariant @matches_before(max(start, 64 * index), flip) + left == wanted
     invariant @matches_before(64 * index + 64, flip) + left == wanted + word.count_ones()
     decreases @words.size - index
@@ -148,7 +142,6 @@ inline fn BitString.find_bit(self, start: Size, skipped: Size, flip: u64) -> Siz
     index += 1
     proof counts_rise(self, @size, 64 * index)
     word = @words[index] ^ flip
-    proof word_has_matches(self, index, 0, flip)
     proof word_counts_matches(self, word, index, 0, flip, 64)
   }
 
@@ -184,17 +177,14 @@ inline fn BitString.next_bit(self, start: Size, flip: u64) -> Size {
   claim terminates
 
   var at = start, word = @window(start) ^ flip
-  proof flipped_window_has_matches(self, at, flip)
   while word == 0 {
     invariant start <= at <= @size and @matches_before(at, flip) == @matches_before(start, flip)
-    invariant every k in 0..64 { has_bit(word, k) == @matches(at + k, flip) }
     decreases 64 * @words.size - at
 
     proof no_match_below_lowest_one(self, word, at, flip)
     at += 64
     proof counts_rise(self, @size, at)
     word = @window(at) ^ flip
-    proof flipped_window_has_matches(self, at, flip)
   }
 
   proof no_match_below_lowest_one(self, word, at, flip)

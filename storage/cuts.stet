@@ -49,13 +49,10 @@ pub fn choose_cuts(values: [Int]) -> List<Size> {
 
   var cuts = List<Size>(), number = routes[routes.size - 1].previous
   while number > 0 {
-    invariant number < routes.size
-    invariant every cut in cuts { cut < values.size }
     invariant every i in 1..cuts.size { 1 <= cuts[i - 1] - cuts[i] <= max_count }
     invariant cuts.is_empty() or 1 <= values.size - cuts[0] <= max_count
     invariant values.is_empty()
       or 1 <= (cuts.last() else values.size) - candidates[number].at <= max_count
-    invariant number == 0 or candidates[number].at < values.size
     decreases number
 
     cuts.push(candidates[number].at)
@@ -98,8 +95,6 @@ fn find_candidates(values: [Int]) -> List<Candidate> {
   var candidates = List<Candidate>(), distinct_from: Size = 0, grid_before: Size = 0, edges = 0
   for at, value in values {
     invariant are_candidates(candidates) and candidates.is_empty() == (at == 0)
-    invariant every candidate in candidates { candidate.at < at }
-    invariant at == 0 or grid_before < candidates.size
     invariant if candidates.last() is some(last) {
       last.at >= (at - 1) / grid_spacing * grid_spacing
     }
@@ -147,7 +142,6 @@ inline fn cheapest_route(
   var best = Route { bits: Int.max_value(), previous: routes.size - 1 }
   var previous = routes.size
   while previous > 0 {
-    invariant previous <= routes.size
     invariant if previous == routes.size {
       best.bits == Int.max_value()
     } else {

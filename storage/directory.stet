@@ -77,7 +77,6 @@ pub inline fn Directory.count_below<T>(self, target: Int, items: [T], key: fn(T)
   var below = @starts[Int(bucket)]
   var left = @starts[Int(bucket) + 1] - below
   while left > 0 {
-    invariant left >= 0 and below + left <= @keys.size
     invariant every i in 0..below { @keys[i] < target }
     invariant every i in below + left..@keys.size { @keys[i] >= target }
     decreases left

@@ -106,9 +106,7 @@ pub fn Partitions.add(edit self, values: [Int]) {
   size = Size.of(@size + values.size) else too_many_values()
   shape = shape_of(values)
   Encoding { form, bits } = smallest_encoding(shape)
-  proof second_part_rises(@values, values)
   proof forms.choice_is_smallest(shape, values)
-  proof forms.smallest_has_few_marks(form, values)
 
   // A run has no bits to search, so it can grow to any length under one header.
   if form is :run and @ends_with_run_up_to(values[0]) {
@@ -120,7 +118,6 @@ pub fn Partitions.add(edit self, values: [Int]) {
     }
 
     proof has_sizes(last, @bits)
-    prove last.first == (@values + values)[last.start] <= (@values + values)[@size] == values[0]
     proof runs_join(last, @bits, values, longer)
     @opened = proof_only(@opened.with_item_at(@opened.size - 1, longer))
   } else {
@@ -142,7 +139,6 @@ pub fn Partitions.add(edit self, values: [Int]) {
       values,
     }
 
-    prove added.is_in(@bits) by { unfold added.is_in(@bits) }
     prove every partition in @opened { partition.is_in(@bits) } by {
       later_bits_leave_it_alone(partition, before.bits, @bits)
     }
@@ -197,18 +193,15 @@ fn write_values(
 
   low_width = low_width_of(form)
   marks_at = at + values.size * low_width
-  proof marks_fit(form, values, 0)
-  proof nothing_is_written(bits, at, form, values)
   for rank, value in values {
-    invariant bits.size == old bits.size and every i in 0..at { bits.has(i) == (old bits).has(i) }
+    // The bits are exactly those of the values so far.
     invariant are_written(bits, at, form, values, rank)
-    invariant are_landmarks(landmarks, form, values, rank)
 
     spec before = bits
     proof marks_fit(form, values, rank)
     offset = distance(values[0], value)
     position = Int(offset >> low_width) + (if form is :bitmap { 0 } else { rank })
-    prove position == position_of(form, values, rank) by { unfold position_of(form, values, rank) }
+    prove position == position_of(form, values, rank)
     bits.write_field(at + rank * low_width, low_width, offset)
     bits.set(marks_at + position)
     proof one_more_is_written(before, bits, at, form, values, rank)
@@ -277,8 +270,6 @@ pub inline fn Partition.spot_of_rank(self, bits: BitString, rank: Size) -> Spot 
   claim result.rank == rank and @has_spot(result)
   claim never panics
 
-  proof has_sizes(self, bits)
-  proof has_landmarks(self, bits)
   if @form is :run { return Spot { rank, position: rank } }
 
   passed = rank / landmark_spacing
@@ -312,8 +303,6 @@ pub inline fn Partition.spot_after(
   claim @form is :run or @is_ahead_of(bits, ahead, result)
   claim never panics
 
-  proof has_sizes(self, bits)
-  proof has_landmarks(self, bits)
   rank = spot.rank + 1
   if @form is :run { return Spot { rank, position: rank } }
 
@@ -337,7 +326,6 @@ pub inline fn Partition.value_at(self, bits: BitString, spot: Spot) -> Int {
   claim result == @values[spot.rank]
   claim never panics
 
-  proof has_sizes(self, bits)
   proof position_gives_offset(self, bits, spot.rank)
   proof halves_join(@offset_of(spot.rank), @low_width)
   offset = if @form is :elias_fano(_) {
@@ -355,7 +343,6 @@ inline fn Partition.low_bits(self, bits: BitString, rank: Size) -> u64 {
   claim result == lowest_bits(@offset_of(rank), @low_width)
   claim never panics
 
-  proof has_sizes(self, bits)
   proof low_bits_are_stored(self, bits, rank)
   bits.field(@lows_at + rank * @low_width, @low_width)
 }
@@ -381,9 +368,6 @@ pub inline fn Partition.seek(self, bits: BitString, below: Spot, target: Int) ->
   claim if result is some(spot) { @has_spot(spot) }
   claim never panics
 
-  proof has_sizes(self, bits)
-  proof has_landmarks(self, bits)
-  proof forms.smallest_has_few_marks(@form, @values)
   offset = distance(@first, target)
   match @form {
     :run => if offset < @count { Spot { rank: Int(offset), position: Int(offset) } } else { none }
@@ -398,9 +382,7 @@ inline fn Partition.seek_in_bitmap(self, bits: BitString, below: Spot, offset: u
   claim if result is some(spot) { @has_spot(spot) }
   claim never panics
 
-  proof has_sizes(self, bits)
   proof has_a_one_for_each_value(self, bits)
-  proof position_gives_offset(self, bits, @count - 1)
   if offset >= @end_at - @marks_at { return none }
 
   wanted = Int(offset)
@@ -409,7 +391,6 @@ inline fn Partition.seek_in_bitmap(self, bits: BitString, below: Spot, offset: u
   proof mark_of_rank(self, bits, near.rank)
   rank = near.rank + bits.count_ones(@marks_at + near.position, @marks_at + wanted)
   proof ones_give_successor(self, bits, wanted)
-  proof mark_of_rank(self, bits, rank)
   at = bits.next_one(@marks_at + wanted)
   proof only_mark_of_rank(self, bits, rank, at)
   Spot { rank, position: at - @marks_at }
@@ -423,7 +404,6 @@ inline fn Partition.seek_in_elias_fano(self, bits: BitString, below: Spot, offse
   claim if result is some(spot) { @has_spot(spot) }
   claim never panics
 
-  proof has_sizes(self, bits)
   proof has_a_one_for_each_value(self, bits)
   proof halves_compare(self, bits, @count - 1, offset)
   highest = @end_at - @marks_at - @count
@@ -436,11 +416,9 @@ inline fn Partition.seek_in_elias_fano(self, bits: BitString, below: Spot, offse
   proof if start > high { halves_compare(self, bits, start - high - 1, offset) }
   proof if end - high < @count { halves_compare(self, bits, end - high, offset) }
   rank = @search_low_bits(bits, start - high, end - start, offset)
-  prove @is_successor(rank, @first + offset)
   if rank == @count { return none }
 
   proof group_has_no_zeros(self, bits, start, end, high, rank + high)
-  proof mark_of_rank(self, bits, rank)
   at = bits.next_one(@marks_at + rank + high)
   proof only_mark_of_rank(self, bits, rank, at)
   Spot { rank, position: at - @marks_at }
@@ -456,7 +434,6 @@ inline fn Partition.find_group(self, bits: BitString, below: Spot, high: Int) ->
     or result.0 > 0 and not bits.has(@marks_at + result.0 - 1)
   claim never panics
 
-  proof has_sizes(self, bits)
   proof has_a_one_for_each_value(self, bits)
   highest = @end_at - @marks_at - @count
   near = @last_landmark(proof_only(bits), below, spot => spot.position - spot.rank < high)
@@ -476,7 +453,6 @@ inline fn Partition.find_group(self, bits: BitString, below: Spot, high: Int) ->
 
   proof count_steps(bits, max(group_at - 1, 0))
   proof counts_rise(bits, @end_at, group_at - 1)
-  prove @marks_at <= group_at <= @end_at and @zeros_before(bits, group_at - @marks_at) == high
 
   // No zero follows the last group, so looking for one would run on into the next partition.
   group_end_at = if high == highest { @end_at } else { bits.next_zero(group_at) }
@@ -506,6 +482,8 @@ inline fn Partition.search_low_bits(
   low = lowest_bits(offset, @low_width)
   while left > 0 {
     invariant start <= rank <= rank + left <= start + count
+
+    // The values before `rank` are too low, and those from `rank + left` on aren't.
     invariant rank == start or @values[rank - 1] < target
     invariant rank + left == start + count or @values[rank + left] >= target
     decreases left
@@ -533,11 +511,10 @@ inline fn Partition.last_landmark(
 
   claim @has_spot(result) and (result == earliest or passes(result))
 
-  proof has_landmarks(self, bits)
   var rank = earliest.rank, position = earliest.position
   for i in 0..landmark_count {
+    // Ranks and positions rise together, so the two maximums come from the same spot.
     invariant @has_spot(Spot { rank, position })
-    invariant Spot { rank, position } == earliest or passes(Spot { rank, position })
 
     spot = Spot { rank: (i + 1) * landmark_spacing, position: @landmarks[i] }
     proof if spot.rank < @count {

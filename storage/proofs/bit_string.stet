@@ -19,8 +19,6 @@ spec fn BitString.are_matches(self, word: u64, index: Int, first: Int, flip: u64
 pub proof fn count_steps(bits: BitString, at: Int) {
   require at >= 0
   claim bits.ones_before(at + 1) == bits.ones_before(at) + Int(bits.has(at))
-
-  unfold bits.ones_before(at + 1)
 }
 
 // Neither the ones nor the zeros before a position get fewer as it moves on.
@@ -32,10 +30,7 @@ pub proof fn counts_rise(bits: BitString, start: Int, end: Int) {
 
   decreases max(end - start, 0)
 
-  if start < end {
-    counts_rise(bits, start, end - 1)
-    count_steps(bits, end - 1)
-  }
+  if start < end { counts_rise(bits, start, end - 1) }
 }
 
 proof fn no_matches_between(bits: BitString, start: Int, end: Int, flip: u64) {
@@ -43,17 +38,12 @@ proof fn no_matches_between(bits: BitString, start: Int, end: Int, flip: u64) {
   claim bits.matches_before(end, flip) == bits.matches_before(start, flip)
   decreases end - start
 
-  if start < end {
-    no_matches_between(bits, start, end - 1, flip)
-    count_steps(bits, end - 1)
-  }
+  if start < end { no_matches_between(bits, start, end - 1, flip) }
 }
 
 pub proof fn no_ones_between(bits: BitString, start: Int, end: Int) {
   require 0 <= start <= end, every at in start..end { not bits.has(at) }
   claim bits.ones_before(end) == bits.ones_before(start)
-
-  no_matches_between(bits, start, end, 0)
 }
 
 proof fn no_match_below_lowest_one(bits: BitString, word: u64, start: Int, flip: u64) {
@@ -64,34 +54,7 @@ proof fn no_match_below_lowest_one(bits: BitString, word: u64, start: Int, flip:
   claim bits.matches_before(end, flip) == bits.matches_before(start, flip)
   claim if word == 0 { end == start + 64 } else { bits.matches(end, flip) }
 
-  prove every at in start..end { not bits.matches(at, flip) } by {
-    prove not has_bit(word, at - start)
-  }
-
   no_matches_between(bits, start, end, flip)
-  prove word == 0 or has_bit(word, word.trailing_zeros())
-}
-
-proof fn flipped_window_has_matches(bits: BitString, at: Size, flip: u64) {
-  require at <= bits.size, flip == 0 or flip == u64.max_value()
-  claim every k in 0..64 {
-    has_bit(bits.window(at) ^ flip, k) == bits.matches(at + k, flip)
-  }
-
-  flipped_bits(bits.window(at), 0, flip)
-}
-
-proof fn word_has_matches(bits: BitString, index: Int, first: Int, flip: u64) {
-  require 0 <= index < bits.words.size, 0 <= first < 64, flip == 0 or flip == u64.max_value()
-  claim bits.are_matches(bits.words[index] ^ flip, index, 0, flip)
-  claim bits.are_matches(
-    (bits.words[index] ^ flip) & (u64.max_value() <<% first),
-    index,
-    first,
-    flip,
-  )
-
-  flipped_bits(bits.words[index], first, flip)
 }
 
 proof fn word_counts_matches(
@@ -111,7 +74,6 @@ proof fn word_counts_matches(
   if bit > 0 {
     word_counts_matches(bits, word, index, first, flip, bit - 1)
     ones_below_steps(word, bit - 1)
-    count_steps(bits, 64 * index + bit - 1)
   }
 }
 

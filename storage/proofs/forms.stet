@@ -18,27 +18,12 @@ proof fn no_width_is_better(count: Count, span: u64, best: Width, other: Width) 
   }
 }
 
-pub proof fn distinct_values_spread(values: [Int], i: Int, j: Int) {
-  require holds_exactly(:bitmap, values), 0 <= i <= j < values.size
-  claim values[j] - values[i] >= j - i
-  decreases j - i
-
-  if i < j { distinct_values_spread(values, i, j - 1) }
-}
-
 proof fn shape_says_enough(shape: Shape, values: [Int], form: Form) {
   require is_rising(values), is_shape_of(shape, values)
   claim can_hold(form, shape) == holds_exactly(form, values)
   claim bits_needed(form, shape) == bits_for(form, values)
 
   prove shape.has_repeats != holds_exactly(:bitmap, values)
-
-  if can_hold(:run, shape) {
-    prove every i in 0..values.size { values[i] == values[0] + i } by {
-      distinct_values_spread(values, 0, i)
-      distinct_values_spread(values, i, values.size - 1)
-    }
-  }
 }
 
 // The form that's chosen from a shape is the smallest for the values that have that shape.
@@ -52,18 +37,7 @@ pub proof fn choice_is_smallest(shape: Shape, values: [Int]) {
   shape_says_enough(shape, values, encoding.form)
   prove every other: Form {
     if holds_exactly(other, values) { encoding.bits <= bits_for(other, values) }
-  } by {
-    shape_says_enough(shape, values, other)
   }
-
-  unfold is_smallest(encoding.form, values)
-}
-
-pub proof fn no_form_beats_a_run(values: [Int]) {
-  require holds_exactly(:run, values)
-  claim is_smallest(:run, values)
-
-  unfold is_smallest(:run, values)
 }
 
 // Apart from its low bits, the smallest form has at most four bits for each value.
@@ -76,7 +50,6 @@ pub proof fn smallest_has_few_marks(form: Form, values: [Int]) {
   claim if form is :bitmap { span < 4 * values.size }
   claim if form is :elias_fano(width) { span >> width <= 3 * values.size }
 
-  unfold is_smallest(form, values)
   prove bits_for(form, values) <= bits_for(:elias_fano(1), values)
   if form is :elias_fano(width) and width < 63 {
     prove bits_for(form, values) <= bits_for(:elias_fano(width + 1), values)

@@ -51,8 +51,7 @@ pub spec fn Partition.has_sizes(self) -> Bool {
     and @end_at == @lows_at + bits_for(@form, @values)
 }
 
-// Whether some values can be a partition in this form. A proof's numbers have no limit of their
-// own.
+// Whether values can be a partition in this form. A proof's Ints can be too far apart for one.
 spec fn is_form_for(form: Form, values: [Int]) -> Bool {
   values.size > 0
     and is_rising(values)
@@ -115,25 +114,6 @@ spec fn are_landmarks(
 pub proof fn has_sizes(partition: Partition, bits: BitString) {
   require partition.is_in(bits)
   claim partition.has_sizes() and partition.marks_at <= partition.end_at <= bits.size
-
-  unfold partition.is_in(bits)
-  if partition.form is not :run { marks_fit(partition.form, partition.values, 0) }
-}
-
-proof fn second_part_rises(first: [Int], second: [Int]) {
-  require is_rising(first + second)
-  claim is_rising(second)
-
-  prove every j in 0..second.size {
-    every i in 0..j { second[i] <= second[j] }
-  } by {
-    prove (first + second)[first.size + i] <= (first + second)[first.size + j]
-  }
-}
-
-proof fn shifts_keep_order(a: u64, b: u64, width: Width) {
-  require a <= b
-  claim a >> width <= b >> width by bits
 }
 
 // A value's low bits and its mark are both inside its partition, and the last mark ends it.
@@ -149,18 +129,6 @@ proof fn marks_fit(form: Form, values: [Int], rank: Int) {
   claim position_of(form, values, values.size - 1) == mark_count - 1
 
   forms.smallest_has_few_marks(form, values)
-  shifts_keep_order(offset_at(values, rank), offset_at(values, values.size - 1), width)
-  unfold position_of(form, values, 0)
-  unfold position_of(form, values, rank)
-  unfold position_of(form, values, values.size - 1)
-}
-
-proof fn nothing_is_written(bits: BitString, at: Int, form: Form, values: [Int]) {
-  require values.size * low_width_of(form) <= bits_for(form, values)
-  require every i in at..at + bits_for(form, values) { not bits.has(i) }
-  claim are_written(bits, at, form, values, 0)
-
-  unfold are_written(bits, at, form, values, 0)
 }
 
 proof fn low_bits_stay(
@@ -175,11 +143,6 @@ proof fn low_bits_stay(
   require 0 <= rank < count, has_low_bits(before, at, width, values, rank)
   require every i in at..at + count * width { after.has(i) == before.has(i) }
   claim has_low_bits(after, at, width, values, rank)
-
-  prove 0 <= rank * width and rank * width + width <= count * width
-
-  unfold has_low_bits(before, at, width, values, rank)
-  unfold has_low_bits(after, at, width, values, rank)
 }
 
 proof fn one_more_is_written(
@@ -207,21 +170,9 @@ proof fn one_more_is_written(
 
   marks_fit(form, values, rank)
   unfold are_written(before, at, form, values, rank)
-  prove every earlier in 0..rank { has_low_bits(after, at, width, values, earlier) } by {
-    low_bits_stay(before, after, at, width, values, earlier, rank)
-  }
+  prove every earlier in 0..rank { has_low_bits(after, at, width, values, earlier) }
 
-  prove has_low_bits(after, at, width, values, rank) by {
-    unfold has_low_bits(after, at, width, values, rank)
-  }
-
-  prove every other in 0..rank + 1 {
-    after.has(at + values.size * width + position_of(form, values, other))
-  } by {
-    marks_fit(form, values, other)
-  }
-
-  unfold are_written(after, at, form, values, rank + 1)
+  prove has_low_bits(after, at, width, values, rank)
 }
 
 proof fn later_bits_leave_it_alone(partition: Partition, before: BitString, after: BitString) {
@@ -230,24 +181,12 @@ proof fn later_bits_leave_it_alone(partition: Partition, before: BitString, afte
   claim partition.is_in(after)
 
   Partition { count, form, low_width, lows_at, marks_at, values, .. } = partition
-  unfold partition.is_in(before)
   if form is not :run {
     marks_fit(form, values, 0)
-    unfold are_written(before, lows_at, form, values, count)
     prove every rank in 0..count { has_low_bits(after, lows_at, low_width, values, rank) } by {
       low_bits_stay(before, after, lows_at, low_width, values, rank, count)
     }
-
-    prove every rank in 0..count { after.has(marks_at + position_of(form, values, rank)) } by {
-      marks_fit(form, values, rank)
-    }
-
-    prove are_written(after, lows_at, form, values, count) by {
-      unfold are_written(after, lows_at, form, values, count)
-    }
   }
-
-  unfold partition.is_in(after)
 }
 
 proof fn runs_join(last: Partition, bits: BitString, values: [Int], longer: Partition) {
@@ -256,24 +195,6 @@ proof fn runs_join(last: Partition, bits: BitString, values: [Int], longer: Part
   require longer.count == last.count + values.size, longer.values == last.values + values
   require identical(longer, Partition { ..last, count: longer.count, values: longer.values })
   claim longer.is_in(bits)
-
-  has_sizes(last, bits)
-  forms.smallest_has_few_marks(:run, last.values)
-  prove forms.holds_exactly(:run, longer.values)
-  forms.no_form_beats_a_run(longer.values)
-  unfold longer.is_in(bits)
-}
-
-pub proof fn earlier_ends_first(partitions: Partitions, i: Int, j: Int) {
-  spec opened = partitions.opened
-
-  require 0 <= i < j < opened.size
-
-  claim opened[i].start + opened[i].count <= opened[j].start
-
-  decreases j
-
-  if i < j - 1 { earlier_ends_first(partitions, i, j - 1) }
 }
 
 pub proof fn starts_with_its_first(partitions: Partitions, number: Int) {
@@ -282,8 +203,6 @@ pub proof fn starts_with_its_first(partitions: Partitions, number: Int) {
   require 0 <= number < partitions.headers.size
 
   claim header.start < partitions.size and header.first == partitions.values[header.start]
-
-  has_sizes(partitions.opened[number], partitions.bits)
 }
 
 pub proof fn headers_rise(partitions: Partitions) {
@@ -292,10 +211,6 @@ pub proof fn headers_rise(partitions: Partitions) {
     every i in 0..j {
       headers[i].start < headers[j].start and headers[i].first <= headers[j].first
     }
-  } by {
-    earlier_ends_first(partitions, i, j)
-    starts_with_its_first(partitions, i)
-    starts_with_its_first(partitions, j)
   }
 }
 

@@ -30,24 +30,13 @@ proof fn position_gives_offset(partition: Partition, bits: BitString, rank: Int)
     } else {
       Int(offset)
     }
-
-  has_sizes(partition, bits)
-  forms.smallest_has_few_marks(partition.form, partition.values)
-  unfold position_of(partition.form, partition.values, rank)
 }
 
 proof fn positions_rise(partition: Partition, bits: BitString, i: Int, j: Int) {
   require partition.is_in(bits), 0 <= i < partition.count, 0 <= j < partition.count
   claim if i <= j { partition.position(j) - partition.position(i) >= j - i }
 
-  if i <= j {
-    has_sizes(partition, bits)
-    position_gives_offset(partition, bits, i)
-    position_gives_offset(partition, bits, j)
-    forms.smallest_has_few_marks(partition.form, partition.values)
-    shifts_keep_order(partition.offset_of(i), partition.offset_of(j), partition.low_width)
-    if partition.form is :bitmap { forms.distinct_values_spread(partition.values, i, j) }
-  }
+  if i <= j { position_gives_offset(partition, bits, i) }
 }
 
 proof fn has_landmarks(partition: Partition, bits: BitString) {
@@ -61,23 +50,11 @@ proof fn has_landmarks(partition: Partition, bits: BitString) {
   } else {
     are_landmarks(partition.landmarks, form, partition.values, partition.count)
   }
-
-  unfold partition.is_in(bits)
-  if form is :run {
-    prove every rank in 0..partition.count { partition.position(rank) == rank } by {
-      unfold position_of(form, partition.values, rank)
-    }
-  } else {
-    marks_fit(form, partition.values, 0)
-  }
 }
 
 pub proof fn starts_at_first_spot(partition: Partition, bits: BitString) {
   require partition.is_in(bits)
   claim partition.has_spot(first_spot) and partition.values.first() == partition.first
-
-  has_sizes(partition, bits)
-  has_landmarks(partition, bits)
 }
 
 proof fn low_bits_are_stored(partition: Partition, bits: BitString, rank: Int) {
@@ -89,9 +66,6 @@ proof fn low_bits_are_stored(partition: Partition, bits: BitString, rank: Int) {
   claim bits.has_field(at, partition.low_width, partition.offset_of(rank))
 
   Partition { count, form, low_width, lows_at, values, .. } = partition
-  unfold partition.is_in(bits)
-  marks_fit(form, values, rank)
-  unfold are_written(bits, lows_at, form, values, count)
   unfold has_low_bits(bits, lows_at, low_width, values, rank)
 }
 
@@ -105,7 +79,6 @@ proof fn ones_are_marks(partition: Partition, bits: BitString, position: Int) {
     == any rank in 0..partition.count { partition.position(rank) == position }
 
   unfold partition.is_in(bits)
-  unfold are_written(bits, partition.lows_at, partition.form, partition.values, partition.count)
 }
 
 // The ones before a position are the marks of that many of the first values.
@@ -119,24 +92,12 @@ proof fn ones_count_ranks(partition: Partition, bits: BitString, position: Int) 
 
   decreases position
 
-  has_sizes(partition, bits)
-  if position == 0 {
-    prove every rank in 0..partition.count { partition.position(rank) >= 0 } by {
-      marks_fit(partition.form, partition.values, rank)
-    }
-  } else {
+  if position == 0 {} else {
     ones_count_ranks(partition, bits, position - 1)
     ones_are_marks(partition, bits, position - 1)
-    count_steps(bits, partition.marks_at + position - 1)
     next = partition.ones_before(bits, position - 1)
     prove every rank in next + 1..partition.count {
       partition.position(next) < partition.position(rank)
-    } by {
-      positions_rise(partition, bits, next, rank)
-    }
-
-    if bits.has(partition.marks_at + position - 1) {
-      prove next < partition.count and partition.position(next) == position - 1
     }
   }
 }
@@ -148,7 +109,6 @@ proof fn has_a_one_for_each_value(partition: Partition, bits: BitString) {
   claim bits.ones_before(partition.end_at) <= bits.ones_before(bits.size)
   claim bits.zeros_before(partition.end_at) <= bits.zeros_before(bits.size)
 
-  has_sizes(partition, bits)
   marks_fit(partition.form, partition.values, partition.count - 1)
   ones_count_ranks(partition, bits, partition.mark_count())
   counts_rise(bits, partition.end_at, bits.size)
@@ -164,13 +124,9 @@ proof fn mark_of_rank(partition: Partition, bits: BitString, rank: Int) {
   claim partition.ones_before(bits, position + 1) == rank + 1
   claim bits.ones_before(partition.marks_at) + partition.count <= bits.ones_before(bits.size)
 
-  has_sizes(partition, bits)
   has_a_one_for_each_value(partition, bits)
-  marks_fit(partition.form, partition.values, rank)
-  ones_are_marks(partition, bits, position)
   ones_count_ranks(partition, bits, position)
   if rank > 0 { positions_rise(partition, bits, rank - 1, rank) }
-  count_steps(bits, partition.marks_at + position)
 }
 
 // A one that has `rank` of the partition's ones before it is the mark of that rank.
@@ -183,7 +139,5 @@ proof fn only_mark_of_rank(partition: Partition, bits: BitString, rank: Int, at:
   claim at == mark_at and partition.position(rank) >= 0
 
   mark_of_rank(partition, bits, rank)
-  count_steps(bits, at)
   counts_rise(bits, at + 1, mark_at)
-  counts_rise(bits, mark_at + 1, at)
 }

@@ -25,13 +25,7 @@ proof fn ones_give_successor(partition: Partition, bits: BitString, offset: Int)
 
   claim rank < partition.count and partition.is_successor(rank, partition.first + offset)
 
-  has_sizes(partition, bits)
-  has_landmarks(partition, bits)
-  has_a_one_for_each_value(partition, bits)
   ones_count_ranks(partition, bits, offset)
-  prove 0 < rank < partition.count
-  position_gives_offset(partition, bits, rank - 1)
-  position_gives_offset(partition, bits, rank)
 }
 
 proof fn halves_decide(a: u64, b: u64, width: Width) {
@@ -52,8 +46,6 @@ proof fn halves_compare(partition: Partition, bits: BitString, rank: Int, offset
       or partition.high_of(rank) == offset >> width
         and lowest_bits(partition.offset_of(rank), width) < lowest_bits(offset, width))
 
-  has_sizes(partition, bits)
-  position_gives_offset(partition, bits, rank)
   halves_decide(partition.offset_of(rank), offset, width)
 }
 
@@ -97,7 +89,4 @@ proof fn group_has_its_values(
     mark_of_rank(partition, bits, rank)
     group_has_no_zeros(partition, bits, start, end, high, partition.position(rank))
   }
-
-  if end - high < partition.count { mark_of_rank(partition, bits, end - high) }
-  if start > high { mark_of_rank(partition, bits, start - high - 1) }
 }

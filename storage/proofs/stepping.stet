@@ -10,18 +10,6 @@ spec fn Partition.starts_with_mark(self, bits: BitString, ahead: MarksAhead, ran
   }
 }
 
-pub proof fn nothing_is_ahead(partition: Partition, bits: BitString, spot: Spot) {
-  claim partition.is_ahead_of(bits, MarksAhead {}, spot)
-
-  unfold partition.is_ahead_of(bits, MarksAhead {}, spot)
-}
-
-proof fn lowest_one(word: u64) {
-  claim (word == 0) == (word.trailing_zeros() == 64)
-  claim word == 0 or has_bit(word, word.trailing_zeros())
-  claim every k in 0..word.trailing_zeros() { not has_bit(word, k) }
-}
-
 proof fn window_starts_with_next_mark(
   partition: Partition,
   bits: BitString,
@@ -37,8 +25,6 @@ proof fn window_starts_with_next_mark(
   claim partition.starts_with_mark(bits, ahead, spot.rank + 1)
 
   only_mark_of_rank(partition, bits, spot.rank + 1, at)
-  lowest_one(ahead.word)
-  prove has_bit(ahead.word, 0)
 }
 
 proof fn next_mark_is_ahead(partition: Partition, bits: BitString, spot: Spot, ahead: MarksAhead) {
@@ -49,12 +35,6 @@ proof fn next_mark_is_ahead(partition: Partition, bits: BitString, spot: Spot, a
   word_at = partition.marks_at + ahead.position
   after_spot = partition.marks_at + spot.position + 1
   at = word_at + ahead.word.trailing_zeros()
-  unfold partition.is_ahead_of(bits, ahead, spot)
-  lowest_one(ahead.word)
-  prove after_spot <= at and bits.has(at)
-  prove every i in after_spot..at { not bits.has(i) } by {
-    prove not has_bit(ahead.word, i - word_at)
-  }
 
   bit_string.no_ones_between(bits, after_spot, at)
   mark_of_rank(partition, bits, spot.rank)
@@ -72,6 +52,4 @@ proof fn clearing_moves_ahead(
   require partition.has_spot(spot), partition.starts_with_mark(bits, ahead, spot.rank)
 
   claim partition.is_ahead_of(bits, rest, spot)
-
-  unfold partition.is_ahead_of(bits, rest, spot)
 }

@@ -2,31 +2,6 @@
 
 part of bit_string
 
-// What `write_field` does to each bit of the two words that a field may lie in.
-proof fn spread_over_two_words(first: u64, second: u64, shift: Int, width: Width, number: u64) {
-  require 0 <= shift < 64
-
-  spec field = lowest_bits(number, width)
-  claim every k in 0..64 {
-    has_bit(first | (field <<% shift), k)
-      == (has_bit(first, k) or k - shift < width and has_bit(number, k - shift))
-  }
-
-  claim every k in 0..64 {
-    has_bit(second | ((field >> 1) >> (63 - shift)), k)
-      == (has_bit(second, k) or k + 64 - shift < width and has_bit(number, k + 64 - shift))
-  }
-}
-
-// Where each bit of a `window` comes from.
-proof fn joined_from_two_words(first: u64, second: u64, shift: Int) {
-  require 0 <= shift < 64
-  claim every k in 0..64 {
-    has_bit((first >> shift) | ((second <<% 1) <<% (63 - shift)), k)
-      == if shift + k < 64 { has_bit(first, shift + k) } else { has_bit(second, shift + k - 64) }
-  }
-}
-
 proof fn same_lowest_bits(a: u64, b: u64, width: Width) {
   claim if every k in 0..64 { k >= width or has_bit(a, k) == has_bit(b, k) } {
     lowest_bits(a, width) == lowest_bits(b, width)
@@ -45,20 +20,9 @@ spec fn byte_of(word: u64, k: Int) -> u8 {
   u8.wrap(word >> (8 * k))
 }
 
-proof fn flipped_bits(word: u64, first: Int, flip: u64) {
-  require 0 <= first < 64, flip == 0 or flip == u64.max_value()
-  claim every k in 0..64 { has_bit(word ^ flip, k) == (has_bit(word, k) == (flip == 0)) } by bits
-  claim every k in 0..64 {
-    has_bit((word ^ flip) & (u64.max_value() <<% first), k)
-      == (k >= first and has_bit(word ^ flip, k))
-  } by bits
-}
-
 proof fn ones_below_steps(word: u64, bit: Int) {
   require 0 <= bit < 64
-  claim ones_below(word, bit + 1) == ones_below(word, bit) + Int(has_bit(word, bit)) by {
-    cases bit
-  }
+  claim ones_below(word, bit + 1) == ones_below(word, bit) + Int(has_bit(word, bit))
 }
 
 proof fn ones_below_in_byte(word: u64, k: Int, bit: Int) {
