@@ -103,7 +103,7 @@ pub fn Partitions.add(edit self, values: [Int]) {
   claim @size == old @size + values.size and @values == old @values + values
 
   spec before = self
-  size = Size.of(@size + values.size) else too_many_values()
+  size = Size.of(@size + values.size) else too_many_values(@size + values.size)
   shape = shape_of(values)
   Encoding { form, bits } = smallest_encoding(shape)
   proof forms.choice_is_smallest(shape, values)
@@ -151,7 +151,11 @@ pub fn Partitions.add(edit self, values: [Int]) {
 }
 
 // Runs take no memory, so nothing else limits how many values there are.
-pub fn too_many_values() -> never { panic("a sequence can't hold more than 2^56 values") }
+pub fn too_many_values(count: Int) -> never {
+  proved require count > 1 << 56
+
+  panic("a sequence can't hold {count} values, which is more than 2^56")
+}
 
 fn Partitions.ends_with_run_up_to(self, value: Int) -> Bool {
   @headers.last() is some(last)

@@ -39,6 +39,16 @@ test "a loop visits every value in order" {
   expect visited == values
 }
 
+test "cursors on one sequence move independently" {
+  values = values_of(every_texture())
+  sequence = Sequence.of(values)
+  var slow = sequence.cursor(), fast = sequence.cursor()
+  for index in 0..values.size / 7 {
+    expect fast.skip_to_index(7 * index)?.value == values[7 * index]
+    expect slow.next() == values[index]
+  }
+}
+
 // Most steps are relative to where the cursor is, so that they land near a value that it has.
 type Step = next | to_target(Int) | to_index(Int) | near_value(i16, i8) | by_count(i16)
 
