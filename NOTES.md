@@ -22,3 +22,5 @@
   with a bitmap, and a partition of one value is a run.
 - A long stretch of one repeated value takes about 1.3 bits a value, because SPEC.md's run is only for
   consecutive values.
+- A sequence holds at most 2^56 values. A builder that's given more panics, in a later `push` or in
+  `finish`.

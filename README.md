@@ -67,20 +67,40 @@ places, and each `skip_to` goes about 20 values ahead. A plain list takes 64 bit
 | Of every scale up to 2^23 | 20.6 | 42 | 100 | 245 | 5.4 | 72 |
 
 ## What's proved
-These hold for every call that returns. That no call panics is only tested.
+These hold for every input, down to the bits that are written and read.
 - Input is refused exactly when it decreases, with the position and the two values of the first
   decrease. A refused `push` leaves the builder as it was.
-- A sequence's size is the number of values that were accepted, and `get` finds a value at exactly
-  the indexes below that.
-- The form that's chosen for a partition can hold its values, and no other that can is smaller, with
-  any number of low bits. Writing the values in that form, and joining runs, are only tested.
-- A cursor that's already at or beyond a skip's target or index stays where it is.
+- A sequence's size is the number of values that were accepted. `get` gives back each one at its own
+  index, repeats included, and none at any other index.
+- `successor` finds the first value at or above the target, at its first index, and finds nothing
+  only if there's none.
+- A cursor never moves backward. `next` and `peek` return the value at its index, `skip_to` stops on
+  the first value from there on that's at or above the target, and `skip_to_index` goes to that index
+  or the end, unless it's already beyond it.
+- `layout` puts each value in exactly one partition, and gives the bits that each really takes. No
+  other form that can hold a partition's values is smaller, with any number of low bits. That
+  includes a long run that was joined from pieces.
+- `size_in_bytes` is those bits, plus 32 to 40 bytes for each partition and at most 64 more.
+- A builder always has fewer than 16,384 values (128 KB) waiting to be encoded.
+- Every call ends, and none panics, unless a builder has been given more than 2^56 values. The proofs
+  don't cover running out of memory.
+
+Your own claims can build on these, through `values()` on a Sequence, a Builder or a Cursor.
+slow/importer.sh does that from another project. The lemmas are in storage/proofs/.
 
 ## What's checked at run time
-A cursor never moves backward. That's checked on every move, so a bug would panic instead.
+Only that limit of 2^56 values, at which `push` or `finish` panics. A build keeps some other guards,
+which are proved never to fail. `stet add` reports that panic, and also 2 guards that it doesn't name
+and calls unproved. `stet prove` finds no guard in the package that's unproved.
 
 ## What's only tested
-- That `get`, `successor` and cursors return the right values. They're compared with a plain list, on
-  generated values of many densities and at both ends of Int, and on a stream of 20 million.
-- Where the cuts fall. They come from a quick search and may not be the best, but on a sample of
-  every pair of nine densities they're within 5% of the best.
+- That dense and sparse stretches each stay small, which depends on where the cuts fall. The proofs
+  would allow any cuts that are at most 1,024 values apart. The cuts come from a quick search and may
+  not be the best, but on a sample of every pair of nine densities they're within 5% of the best.
+- That touching runs are joined, and which form wins a tie.
+- What's really on the heap. Tests count the bytes that are allocated, and find that `size_in_bytes`
+  is exact, that a builder holds at most 128 KB more than its sequence so far (not counting spare
+  room), and that `finish` gives back the spare room.
+
+The tests also compare `get`, `successor` and cursors with a plain list, on generated values of many
+densities, at both ends of Int and on a stream of 20 million.
