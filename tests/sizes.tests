@@ -63,3 +63,31 @@ test "a long stretch takes within half a bit of its form's bound, with all its h
   sequence = Sequence.of(values_of(List.filled(30, Stretch { texture, length: 1500 })))
   expect F64(8 * sequence.size_in_bytes()) / F64(sequence.size()) <= bound + 0.5
 }
+
+fn bits_with_headers(values: [Int]) -> Int {
+  Sequence.of(values).layout().sum(partition => partition.bits + 8 * 32)
+}
+
+// Each burst has the same offsets, and starts `spacing` after the start of the one before.
+fn expect_bursts_stay_small(offsets: [Int], spacing: Int) {
+  count = offsets.size
+  values = List.filled_by(200 * count, i => i / count * spacing + offsets[i % count])
+  expect bits_with_headers(values) <= 200 * bits_with_headers(offsets)
+}
+
+test "bursts in which each value comes twice take no more room together than apart" {
+  expect_bursts_stay_small(List.filled_by(100, i => i / 2 * 2), 1 << 40)
+}
+
+test "bursts that lack every tenth number take no more room together than apart" {
+  expect_bursts_stay_small(List.filled_by(300, i => i + i / 9), 1 << 20)
+}
+
+test "short bursts that are very far apart take no more room together than apart" {
+  expect_bursts_stay_small(List.filled_by(8, i => i), 1 << 48)
+}
+
+test "dense stretches that meet at a repeat take no more room together than apart" {
+  offsets = List.filled_by(500, i => i * 3 / 2)
+  expect_bursts_stay_small(offsets, offsets[499])
+}
