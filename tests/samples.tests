@@ -2,7 +2,19 @@
 
 import random
 
-pub type Texture = run | dense | medium | sparse | huge_gaps | constant | repeats | clusters | mixed
+pub type Texture =
+  | run
+  | dense
+  | medium
+  | sparse
+  | huge_gaps
+  | constant
+  | repeats
+  | clusters
+  | mixed
+  | nearly_run
+  | ticks
+  | pairs
 
 // The length is enough to fill more than one partition.
 pub type Length = Int where 1 <= it <= 1500
@@ -13,8 +25,8 @@ pub fn values_of(stretches: [Stretch], seed: Int = 1) -> List<Int> {
   var rng = random.new(seed), values = List<Int>()
   var value = rng.below(2000) - 1000
   for stretch in stretches {
-    for _ in 0..stretch.length {
-      value += next_gap(stretch.texture, edit rng)
+    for rank in 0..stretch.length {
+      value += next_gap(stretch.texture, rank, edit rng)
       values.push(value)
     }
   }
@@ -22,7 +34,31 @@ pub fn values_of(stretches: [Stretch], seed: Int = 1) -> List<Int> {
   values
 }
 
-fn next_gap(texture: Texture, edit rng: random.Rng) -> Int {
+// Makes at least `count` values, from one burst's stretches over and over. The seed chooses their
+// textures, and their lengths and the jump before each burst from every scale.
+pub fn bursts(count: Int, seed: Int) -> List<Int> {
+  var rng = random.new(seed), values = List<Int>(), value = 0
+  stretches = List.filled_by(1 + rng.below(2), _ => Stretch {
+    texture: Texture.all[rng.below(Texture.all.size)],
+    length: 1 + rng.below(1 << rng.below(10)),
+  })
+
+  jump = if rng.below(8) == 0 { 0 } else { 1 << rng.below(52) }
+  while values.size < count {
+    value += jump
+    values.push(value)
+    for stretch in stretches {
+      for rank in 0..stretch.length {
+        value += next_gap(stretch.texture, rank, edit rng)
+        values.push(value)
+      }
+    }
+  }
+
+  values
+}
+
+fn next_gap(texture: Texture, rank: Int, edit rng: random.Rng) -> Int {
   match texture {
     :run => 1
     :dense => 1 + rng.below(3)
@@ -33,6 +69,9 @@ fn next_gap(texture: Texture, edit rng: random.Rng) -> Int {
     :repeats => if rng.below(5) == 0 { rng.below(1000) } else { 0 }
     :clusters => if rng.below(60) == 0 { rng.below(1 << 24) } else { 1 + rng.below(2) }
     :mixed => rng.below(1 << rng.below(24))
+    :nearly_run => 1 + Int(rng.below(8) == 0)
+    :ticks => rng.below(3)
+    :pairs => rank % 2 * 2
   }
 }
 
