@@ -12,12 +12,13 @@ const grid_spacing = 64
 // How many gaps on each side a gap is compared with, to see if it's at the edge of a stretch.
 const neighbors = 8
 
-// Erratic gaps could make most positions look like edges, and the search slow. Partitions that are
-// shorter than this allows for would seldom pay for their headers.
-const max_edges_between_grid_lines = 8
+// A stretch that's too short to have that many gaps only pays for its header if a cut saves each of
+// its values this many bits. So the gaps at its ends are that much wider than those inside it.
+const short_stretch_saving = 8 * header_bytes / neighbors
 
-// For the same reason, only this many of the nearest candidates are all tried as a partition's
-// start. Further back, only those on the grid are.
+// Erratic gaps can make many positions look like edges, and the search slow. So only this many of
+// the nearest candidates are all tried as a partition's start. Further back, only those on the grid
+// are, and the one that was best for the candidate before.
 const near_candidates = 24
 
 // A place where a cut could go, which is just before `values[at]`. The values from `distinct_from`
@@ -92,7 +93,7 @@ fn find_candidates(values: [Int]) -> List<Candidate> {
   claim are_candidates(result) and result.last()?.at == values.size
   claim every i in 1..result.size { result[i].grid_before < i }
 
-  var candidates = List<Candidate>(), distinct_from: Size = 0, grid_before: Size = 0, edges = 0
+  var candidates = List<Candidate>(), distinct_from: Size = 0, grid_before: Size = 0
   for at, value in values {
     invariant are_candidates(candidates) and candidates.is_empty() == (at == 0)
     invariant if candidates.last() is some(last) {
@@ -102,10 +103,8 @@ fn find_candidates(values: [Int]) -> List<Candidate> {
     if at % grid_spacing == 0 {
       candidates.push(Candidate { at, distinct_from, grid_before })
       grid_before = candidates.size - 1
-      edges = 0
-    } else if edges < max_edges_between_grid_lines and is_edge(values, at) {
+    } else if is_edge(values, at) {
       candidates.push(Candidate { at, distinct_from, grid_before })
-      edges += 1
     }
 
     if at > 0 and value == values[at - 1] { distinct_from = at }
@@ -117,14 +116,35 @@ fn find_candidates(values: [Int]) -> List<Candidate> {
 
 inline fn is_edge(values: [Int], at: Size) -> Bool {
   gap = distance(values[at - 1], values[at])
-  at > neighbors and stands_out(gap, distance(values[at - 1 - neighbors], values[at - 1]))
-    or at + neighbors < values.size
-      and stands_out(gap, distance(values[at], values[at + neighbors]))
+  at > neighbors and stands_out(gap, values[at - 1 - neighbors..at])
+    or at + neighbors < values.size and stands_out(gap, values[at..at + neighbors + 1])
+    or gap >> short_stretch_saving > 0 and is_beside_short_stretch(values, at)
+    or gap == 0 and is_beside_distinct_stretch(values, at)
 }
 
-// Whether a gap is wider than its neighbors on one side together, or breaks what looks like a run.
-inline fn stands_out(gap: u64, neighbors_span: u64) -> Bool {
-  gap > neighbors_span or neighbors_span == neighbors and gap != 1
+// Whether a gap is wider than its neighbors on one side together, or breaks the run that they make.
+inline fn stands_out(gap: u64, side: [Int]) -> Bool {
+  proved require side.size == neighbors + 1
+
+  span = distance(side[0], side[neighbors])
+  gap > span or span == neighbors and gap != 1 and are_distinct(side)
+}
+
+// If a short stretch has another wide gap at its far end, that hides this one from `stands_out`.
+inline fn is_beside_short_stretch(values: [Int], at: Size) -> Bool {
+  limit = distance(values[at - 1], values[at]) >> short_stretch_saving
+  at > 1 and distance(values[at - 2], values[at - 1]) < limit
+    or at + 1 < values.size and distance(values[at], values[at + 1]) < limit
+}
+
+// A single repeat rules out a bitmap, so one that has no other near it on a side is worth a cut.
+inline fn is_beside_distinct_stretch(values: [Int], at: Size) -> Bool {
+  are_distinct(values[..at].last_items(grid_spacing))
+    or are_distinct(values[at..].first_items(grid_spacing))
+}
+
+inline fn are_distinct(values: [Int]) -> Bool {
+  every i in 1..values.size { values[i - 1] != values[i] }
 }
 
 // `routes` has a route to each candidate that comes before `end`.
@@ -140,6 +160,7 @@ inline fn cheapest_route(
   claim result.previous < routes.size
 
   var best = Route { bits: Int.max_value(), previous: routes.size - 1 }
+  last_start = routes[routes.size - 1].previous
   var previous = routes.size
   while previous > 0 {
     invariant if previous == routes.size {
@@ -150,8 +171,14 @@ inline fn cheapest_route(
 
     decreases previous
 
-    is_near = routes.size - previous < near_candidates
-    previous = if is_near { previous - 1 } else { candidates[previous].grid_before }
+    previous = if routes.size - previous < near_candidates {
+      previous - 1
+    } else if last_start < previous {
+      max(candidates[previous].grid_before, last_start)
+    } else {
+      candidates[previous].grid_before
+    }
+
     route = routes[previous]
     start = candidates[previous].at
     if end.at - start > max_count { break }
