@@ -18,8 +18,8 @@
 - Positions and indexes count from 0.
 - A caller may go on after a refused `push`. The position in a later refusal counts only the values
   that were accepted, so it's the index that the value would have had.
-- "Smallest" counts a partition's bits, since every form has the same header. Elias-Fano wins a tie
-  with a bitmap, and a partition of one value is a run.
+- "Smallest" counts a partition's bits, since every form has the same header. A bitmap wins a tie
+  with Elias-Fano, and a partition of one value is a run.
 - A long stretch of one repeated value takes about 1.3 bits a value, because SPEC.md's run is only for
   consecutive values.
 - A sequence holds at most 2^56 values. A builder that's given more panics, in a later `push` or in

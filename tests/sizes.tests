@@ -34,6 +34,11 @@ test "each partition of a long sequence has the smallest form that holds it" {
   expect_smallest_forms(values_of(every_texture()))
 }
 
+test "a bitmap wins a tie with Elias-Fano" {
+  expect plain_bits(:bitmap, [0, 5]) == plain_bits(:elias_fano(1), [0, 5])
+  expect Sequence.of([0, 5]).layout()[0].form is :bitmap
+}
+
 test "a run of any length is one partition, and can be read anywhere" {
   sequence = Sequence.of(List.filled_by(100_000, i => i - 7))
   expect sequence.layout() == [PartitionInfo { start: 0, count: 100_000, form: :run, bits: 0 }]
