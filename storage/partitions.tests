@@ -1,4 +1,6 @@
 fn partition_of(values: [Int]) -> Partitions {
+  require 1 <= values.size <= max_count and values.is_sorted()
+
   var partitions = Partitions.new()
   partitions.add(values)
   partitions
