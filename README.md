@@ -60,11 +60,11 @@ places, and each `skip_to` goes about 20 values ahead. A plain list takes 64 bit
 
 | Gaps | Bits | Build | `get` | `successor` | `next` | `skip_to` |
 |-|-:|-:|-:|-:|-:|-:|
-| All 1 | 0.0 | 6 | 4 | 4 | 1.4 | 3 |
-| 1 to 3 | 2.3 | 10 | 60 | 50 | 2.7 | 14 |
-| 0 to 2,000 | 12.3 | 11 | 100 | 150 | 5.2 | 48 |
-| Dense clusters, far apart | 3.1 | 10 | 90 | 65 | 2.7 | 16 |
-| Of every scale up to 2^23 | 20.6 | 42 | 100 | 245 | 5.4 | 72 |
+| All 1 | 0.0 | 8 | 5 | 6 | 1.6 | 4 |
+| 1 to 3 | 2.3 | 13 | 75 | 60 | 2.9 | 16 |
+| 0 to 2,000 | 12.3 | 13 | 100 | 135 | 5.7 | 56 |
+| Dense clusters, far apart | 3.1 | 13 | 90 | 70 | 3.0 | 17 |
+| Of every scale up to 2^23 | 20.6 | 55 | 110 | 265 | 5.7 | 78 |
 
 ## What's proved
 These hold for every input, down to the bits that are written and read.
@@ -96,7 +96,8 @@ and calls unproved. `stet prove` finds no guard in the package that's unproved.
 ## What's only tested
 - That dense and sparse stretches each stay small, which depends on where the cuts fall. The proofs
   would allow any cuts that are at most 1,024 values apart. The cuts come from a quick search and may
-  not be the best, but on a sample of every pair of nine densities they're within 5% of the best.
+  not be the best. They're within 5% of the best on a sample of every pair of twelve densities, and
+  within 10% on generated bursts of up to 1,025 values, with jumps of every scale between them.
 - That touching runs are joined, and which form wins a tie.
 - What's really on the heap. Tests count the bytes that are allocated, and find that `size_in_bytes`
   is exact, that a builder holds at most 128 KB more than its sequence so far (not counting spare
