@@ -1,16 +1,10 @@
 # Notes
 
 ## Open questions
-- Should a sequence be saved to a file? SPEC.md only speaks of building and reading one, so it lives
-  in memory, and there's no byte format to keep stable.
-- SPEC.md doesn't say how wide the integers are. A sequence holds any Int, negative ones too, so a
-  u64 from 2^63 up has to be shifted into that range by the caller.
-- Should a long stretch of one repeated value be as cheap as a run? SPEC.md's run is only for
-  consecutive values, so it takes about 1.3 bits a value, or 160 MB for a billion. A fourth form could
-  hold it in one header.
-- Should a decrease spoil the whole stream? Only that `push` is refused, so a caller who catches the
-  failure can finish a sequence without the value, and later positions don't count it. The builder
-  could refuse everything from then on instead.
+- Should a builder that's full refuse a value, and not panic? A few forged bytes can describe a run of
+  2^56 values, which loads and reads as it should. Carrying on from it gives a builder that's full, so
+  one more value reaches the old panic. Rule 3 lets `push` refuse only a decrease, so the panic stays.
+  A caller who doesn't trust the bytes can look at `size()` first.
 
 ## Rules that must always hold
 1. I get back exactly the values that I put in, each at its own index, repeats included.
@@ -19,12 +13,26 @@
 4. A cursor never moves backward, and a skip never passes the value that I asked for.
 5. Each partition uses the smallest form that can hold it exactly.
 6. Dense and sparse stretches each stay small, even when they're in the same sequence.
+7. What I save is exactly what I load, and carrying on never changes a value that's already there.
+8. Whatever bytes I load, I get either a refusal or a sequence whose values never decrease, whose
+   partitions have their smallest forms, and whose reads, searches and cursors are right.
+9. Growing a sequence in many small steps doesn't make it large.
+10. What's saved now loads in every later release.
 
 ## Other rules
 - Positions and indexes count from 0.
-- A caller may go on after a refused `push`. The position in a later refusal counts only the values
+- Values are signed 64-bit integers, so the caller has to shift a u64 from 2^63 up into that range.
+- There are just three forms, so a long stretch of one repeated value takes about 1.3 bits a value.
+- A refused value doesn't spoil the stream. The position in a later refusal counts only the values
   that were accepted, so it's the index that the value would have had.
 - "Smallest" counts a partition's bits, since every form has the same header. A bitmap wins a tie
   with Elias-Fano, and a partition of one value is a run.
 - A sequence holds at most 2^56 values. A builder that's given more panics, in a later `push` or in
   `finish`.
+- Only the very bytes that saving would write are loaded. So bytes are also damaged if they break a tie
+  between forms the other way, keep two touching runs apart, or pad a number or the bits.
+- A load gives the first reason that it finds: the offset, not a sequence, the version, a damaged
+  size, cut short, other damage, and then bytes left over.
+- Carrying on may cut the last few thousand values into other partitions, even if none is added. A run
+  of more than 1,024 values stays a run. A shorter one may be merged with its neighbors where that's
+  smaller, as it would be in one go.
