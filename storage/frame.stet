@@ -1,0 +1,80 @@
+// What goes around the contents of a saved sequence, to say what they are, where they end and
+// whether they've been damaged. FORMAT.md describes it.
+
+import crc
+
+// No text starts with the first of these bytes.
+const magic: [u8; 3] = [0x89, 'R', 'S']
+
+const version: u8 = 1
+
+// Where each part of a frame starts. The checksum follows the contents.
+const version_at = 3
+const size_at = 4
+const size_check_at = 10
+const contents_at = 11
+
+const checksum_size = 4
+
+// How many bytes a frame adds to its contents.
+pub const overhead = contents_at + checksum_size
+
+// Why a load was refused. `left_over` says how many bytes follow the sequence.
+pub type LoadError =
+  | bad_offset(Int)
+  | not_a_sequence
+  | unknown_version(u8)
+  | cut_short
+  | damaged
+  | left_over(Size)
+
+pub LoadError is Shown {
+  fn text(self) -> Text {
+    match self {
+      :bad_offset(offset) => "the offset {offset} is outside the bytes"
+      :not_a_sequence => "the bytes aren't a saved sequence"
+      :unknown_version(found) => "the saved sequence has the unknown format version {found}"
+      :cut_short => "the saved sequence is cut short"
+      :damaged => "the saved sequence is damaged"
+      :left_over(count) => "the saved sequence has {count.with_noun("byte", "bytes")} left over"
+    }
+  }
+}
+
+pub fn wrap(contents: [u8]) -> List<u8> {
+  var bytes = List<u8>()
+  bytes.reserve_exact(contents.size + overhead)
+  bytes.extend(magic)
+  bytes.push(version)
+
+  // No list has room for 2^48 bytes and a frame, so six bytes are enough.
+  bytes.put_le32(u32.wrap(contents.size))
+  bytes.put_le16(u16.wrap(contents.size >> 32))
+  bytes.push(size_check(bytes))
+  bytes.extend(contents)
+  bytes.put_le32(crc.crc32(0, bytes))
+  bytes
+}
+
+// Returns the contents of the frame at the start of the bytes, and doesn't look beyond it.
+pub fn unwrap(bytes: [u8]) -> [u8] fails LoadError {
+  if not magic.starts_with(bytes.first_items(magic.size)) { fail :not_a_sequence }
+  found = bytes.get(version_at) else fail :cut_short
+  if found != version { fail :unknown_version(found) }
+
+  if bytes.size < contents_at { fail :cut_short }
+  if bytes[size_check_at] != size_check(bytes) { fail :damaged }
+  end = contents_at + Int(bytes.load_le32(size_at)) + (Int(bytes.load_le16(size_at + 4)) << 32)
+
+  checksum = bytes.le32(end) else fail :cut_short
+  if checksum != crc.crc32(0, bytes[..end]) { fail :damaged }
+  bytes[contents_at..end]
+}
+
+// The size says where the checksum is, so the checksum can't be relied on to show that it changed.
+fn size_check(bytes: [u8]) -> u8 {
+  require bytes.size >= size_check_at
+
+  size = bytes[size_at..]
+  size[0] ^ size[1] ^ size[2] ^ size[3] ^ size[4] ^ size[5]
+}
