@@ -11,12 +11,14 @@ must only panic explicitly
 must terminate
 must be proved
 
-part builder, cursor
+part builder, cursor, saving
 
 import ./storage/bit_string
+import ./storage/contents
 import ./storage/cuts { choose_cuts }
 import ./storage/directory { Directory }
 import ./storage/forms { bits_for, is_rising, is_smallest, max_count }
+import ./storage/frame
 import ./storage/partitions { MarksAhead, Partition, Partitions, Spot, first_spot, no_partition }
 
 // Integers that never decrease. Make one with `Sequence.of` or a Builder. It can't be changed.

@@ -60,6 +60,14 @@ pub fn BitString.size_in_bytes(self) -> Int {
   8 * @words.size
 }
 
+// Appends the bits, eight to a byte and lowest first. The last byte is filled up with zeros.
+pub fn BitString.put_bytes(self, edit bytes: List<u8>) {
+  end = bytes.size + (@size + 7) / 8
+  bytes.reserve_exact(8 * @words.size)
+  for word in @words { bytes.put_le64(word) }
+  bytes.truncate(end)
+}
+
 pub inline fn BitString.prefetch(self, at: Int) { @words.prefetch(at / 64) }
 
 pub inline fn BitString.set(edit self, at: Size) {

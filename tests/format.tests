@@ -1,0 +1,36 @@
+// These bytes were worked out from FORMAT.md by another program. What's saved has to load in every
+// later release, so never change them.
+
+import codec
+import rising { Sequence }
+
+data Sample { values: List<Int>, hex: Text }
+
+fn version_1_samples() -> List<Sample> {
+  [
+    Sample { values: [], hex: "8952530101000000000001002cef8036" },
+    Sample {
+      values: [0, 40, 40, 95, 4096],
+      hex: "895253010c00000000000c010b05000050a0f802e0010218fbc69c",
+    },
+    Sample {
+      values: [Int.min_value(), Int.min_value(), -1, Int.max_value()],
+      hex: "895253012d00000000002d013f04ffffffffffffffffff01000000000000000000000000000000fc"
+        + "ffffffffffffffffffffffffffff3f4296abc19b",
+    },
+    // This has a run, a bitmap and an Elias-Fano partition that starts in the middle of a byte.
+    Sample {
+      values: List.filled_by(300, i => i - 300)
+        + List.filled_by(40, i => (1 << 40) + i * 3 / 2)
+        + List.filled_by(12, i => (1 << 60) + i / 2 * 1000),
+      hex: "89525301310000000000310300ac02d70401288080808080400a0c808080808080808020dbb66ddb"
+        + "b66ddb060040478786c6c5050545441cc3300c03ea1377b4",
+    },
+  ]
+}
+
+test "a sequence is saved as FORMAT.md says" {
+  for sample in version_1_samples() {
+    expect codec.hex(Sequence.of(sample.values).save()) == sample.hex
+  }
+}
