@@ -2,6 +2,8 @@
 
 part proofs/bit_string, proofs/words
 
+import masks
+
 // How many bits a field has.
 pub type Width = u8 where it < 64
 
@@ -37,6 +39,15 @@ pub fn BitString.new() -> BitString {
   claim result.size == 0
 
   BitString { words: [0, 0], size: 0 }
+}
+
+// Returns all the bits of some bytes, in the order that `put_bytes` writes them.
+pub fn BitString.from_bytes(bytes: [u8]) -> BitString {
+  whole = bytes.size / 8
+  var words = List.filled(whole + 2, u64(0))
+  for index in 0..whole { words[index] = bytes.load_le64(8 * index) }
+  for at in 8 * whole..bytes.size { words[whole] |= u64(bytes[at]) << (8 * (at % 8)) }
+  BitString { words, size: 8 * bytes.size }
 }
 
 pub fn BitString.add_zeros(edit self, count: Size) {
@@ -198,6 +209,25 @@ inline fn BitString.next_bit(self, start: Size, flip: u64) -> Size {
   proof no_match_below_lowest_one(self, word, at, flip)
   proof counts_rise(self, @size, at + word.trailing_zeros())
   at + word.trailing_zeros()
+}
+
+// Returns the positions of the first `count` ones from `start` on, or none if there are too few.
+pub fn BitString.first_ones(self, start: Size, count: Size) -> List<Int>? {
+  var found = List<Int>(), at: Int = start
+  found.reserve_exact(count)
+  while found.size < count {
+    if at >= @size { return none }
+
+    var word = @window(at)
+    while word != 0 and found.size < count {
+      found.push(at + word.trailing_zeros())
+      word = masks.clear_first_set_bit(word)
+    }
+
+    at += 64
+  }
+
+  found
 }
 
 // Counts the ones from `start` up to `end`.

@@ -50,3 +50,21 @@ test "searches and counts agree with a list of Bools" (words: [u64; 3], start: u
 test "every one of a full word is found" {
   for skipped in 0..64 { expect find_one_in_word(u64.max_value(), skipped) == skipped }
 }
+
+test "bytes come back from their bits" (bytes: List<u8>) {
+  bits = BitString.from_bytes(bytes)
+  expect bits.size == 8 * bytes.size
+  for at, byte in bytes { expect bits.field(8 * at, 8) == byte }
+
+  var written: List<u8> = [7]
+  bits.put_bytes(edit written)
+  expect written[0] == 7 and written[1..] == bytes
+}
+
+test "the first ones agree with a plain search" (bytes: List<u8>, start: u8, count: u8) {
+  bits = BitString.from_bytes(bytes)
+  ones = List.filled_by(bits.size, at => at).filter(at => at >= start and bits.field(at, 1) == 1)
+  expect bits.first_ones(start, ones.size) == ones
+  expect bits.first_ones(start, ones.size + 1) is none
+  if count <= ones.size { expect bits.first_ones(start, count) == copy ones[..count] }
+}

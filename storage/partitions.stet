@@ -9,7 +9,7 @@ part proofs/layout, proofs/marks, proofs/seeking, proofs/stepping
 import masks
 import ./bit_string { BitString, Width, count_steps, counts_rise, lowest_bits }
 import ./forms {
-  Encoding, Form, Shape, bits_for, is_rising, is_smallest, max_count, smallest_encoding,
+  Count, Encoding, Form, Shape, bits_for, is_rising, is_smallest, max_count, smallest_encoding,
 }
 
 // A search of the marks starts from the nearest of these ranks, whose positions are in the header.
@@ -215,6 +215,35 @@ fn write_values(
   }
 
   landmarks
+}
+
+// Undoes `write_values`, and moves `at` past the partition. The bits may be forged, so it returns
+// none if they run out or give a value that isn't an Int. It doesn't test the values' order.
+pub fn read_values(
+  bits: BitString,
+  edit at: Size,
+  form: Form,
+  first: Int,
+  count: Count,
+) -> List<Int>? {
+  proved require form is not :run
+
+  low_width = low_width_of(form)
+  marks_at = try Size.of(at + count * low_width)
+  var values = try bits.first_ones(marks_at, count)
+  end_at = values[count - 1] + 1
+
+  // Each mark is replaced by its value.
+  room = distance(first, Int.max_value())
+  for rank in 0..count {
+    high = u64(values[rank] - marks_at - (if form is :bitmap { 0 } else { rank }))
+    offset = (high <<% low_width) | bits.field(at + rank * low_width, low_width)
+    if offset >> low_width != high or offset > room { return none }
+    values[rank] = first +% Int.wrap(offset)
+  }
+
+  at = end_at
+  values
 }
 
 inline fn low_width_of(form: Form) -> Width {

@@ -54,3 +54,39 @@ test "a run isn't joined to values that only have the count and the span of one"
   partitions.add([3, 4])
   expect partitions.values_in(0) == [0, 0, 2] and partitions.values_in(1) == [3, 4]
 }
+
+test "values are read back from their bits alone" (numbers: List<Int>) {
+  values = numbers.first_items(max_count).sorted()
+  if values.is_empty() { return }
+
+  var partitions = partition_of([Int.min_value(), Int.min_value()]), at = partitions.bits.size
+  partitions.add(values)
+  form = partitions.open(1).form
+  if form is :run { return }
+
+  expect read_values(partitions.bits, edit at, form, values[0], values.size) == values
+  expect at == partitions.bits.size
+}
+
+fn read_from(bytes: [u8], form: Form, first: Int, count: Count) -> List<Int>? {
+  if form is :run { return none }
+
+  var at: Size = 0
+  read_values(BitString.from_bytes(bytes), edit at, form, first, count)
+}
+
+test "bits that run out aren't read as values" {
+  expect read_from([0b1001], :bitmap, 7, 2) == [7, 10]
+  expect read_from([0b1001], :bitmap, 7, 3) is none
+  expect read_from([255], :elias_fano(63), 7, 2) is none
+}
+
+test "bits that give a value beyond the Ints aren't read as values" {
+  expect read_from([0b1001], :bitmap, Int.max_value() - 3, 2) is not none
+  expect read_from([0b1001], :bitmap, Int.max_value() - 2, 2) is none
+
+  // The second offset is 2^63, and then 2^64, which would wrap round to 0.
+  lows = List.filled(15, u8(0))
+  expect read_from(lows + [0b0100_0000, 0b01], :elias_fano(63), -1, 2) == [-1, Int.max_value()]
+  expect read_from(lows + [0b0100_0000, 0b10], :elias_fano(63), -1, 2) is none
+}
