@@ -102,45 +102,69 @@ pub fn Partitions.add(edit self, values: [Int]) {
   proved require is_rising(@values + values)
   claim @size == old @size + values.size and @values == old @values + values
 
-  spec before = self
-  size = Size.of(@size + values.size) else too_many_values(@size + values.size)
   shape = shape_of(values)
   Encoding { form, bits } = smallest_encoding(shape)
   proof forms.choice_is_smallest(shape, values)
+  if form is :run { return @add_run(values[0], values.size) }
 
-  // A run has no bits to search, so it can grow to any length under one header.
-  if form is :run and @ends_with_run_up_to(values[0]) {
+  spec before = self
+  size = Size.of(@size + values.size) else too_many_values(@size + values.size)
+  bits_at = @bits.size
+  @bits.add_zeros(bits)
+  landmarks = write_values(edit @bits, bits_at, form, values)
+  @headers.push(Header { first: values[0], start: @size, bits_at, landmarks, form })
+
+  spec added = Partition {
+    first: values[0],
+    start: @size,
+    count: values.size,
+    form,
+    low_width: low_width_of(form),
+    lows_at: bits_at,
+    marks_at: bits_at + values.size * low_width_of(form),
+    end_at: @bits.size,
+    landmarks,
+    values,
+  }
+
+  prove every partition in @opened { partition.is_in(@bits) } by {
+    later_bits_leave_it_alone(partition, before.bits, @bits)
+  }
+
+  @opened = proof_only(@opened + [added])
+  @size = size
+  @values = proof_only(@values + values)
+}
+
+// Adds consecutive values. A run has no bits to search, so it can grow to any length under one
+// header.
+pub fn Partitions.add_run(edit self, first: Int, count: Size) {
+  spec values = range_list(first, first + count)
+  proved require count > 0 and first + count - 1 <= Int.max_value()
+  proved require @values.is_empty() or @values[@size - 1] <= first
+  claim @size == old @size + count and @values == old @values + values
+
+  size = Size.of(@size + count) else too_many_values(@size + count)
+  if @ends_with_run_up_to(first) {
     spec last = @opened[@opened.size - 1]
-    spec longer = Partition {
-      ..last,
-      count: last.count + values.size,
-      values: last.values + values,
-    }
+    spec longer = Partition { ..last, count: last.count + count, values: last.values + values }
 
     proof has_sizes(last, @bits)
     proof runs_join(last, @bits, values, longer)
     @opened = proof_only(@opened.with_item_at(@opened.size - 1, longer))
   } else {
-    bits_at = @bits.size
-    @bits.add_zeros(bits)
-    landmarks = write_values(edit @bits, bits_at, form, values)
-    @headers.push(Header { first: values[0], start: @size, bits_at, landmarks, form })
+    landmarks = [no_landmark; landmark_count]
+    @headers.push(Header { first, start: @size, bits_at: @bits.size, landmarks, form: :run })
 
     spec added = Partition {
-      first: values[0],
+      ..no_partition,
+      first,
       start: @size,
-      count: values.size,
-      form,
-      low_width: low_width_of(form),
-      lows_at: bits_at,
-      marks_at: bits_at + values.size * low_width_of(form),
+      count,
+      lows_at: @bits.size,
+      marks_at: @bits.size,
       end_at: @bits.size,
-      landmarks,
       values,
-    }
-
-    prove every partition in @opened { partition.is_in(@bits) } by {
-      later_bits_leave_it_alone(partition, before.bits, @bits)
     }
 
     @opened = proof_only(@opened + [added])
@@ -185,16 +209,14 @@ fn write_values(
   form: Form,
   values: [Int],
 ) -> [u16; landmark_count] {
-  proved require values.size <= max_count and is_form_for(form, values)
+  proved require form is not :run and values.size <= max_count and is_form_for(form, values)
   proved require bits.size == at + bits_for(form, values)
   proved require every i in at..bits.size { not bits.has(i) }
   claim bits.size == old bits.size and every i in 0..at { bits.has(i) == (old bits).has(i) }
-  claim form is :run or are_written(bits, at, form, values, values.size)
-  claim form is :run or are_landmarks(result, form, values, values.size)
+  claim are_written(bits, at, form, values, values.size)
+  claim are_landmarks(result, form, values, values.size)
 
   var landmarks = [no_landmark; landmark_count]
-  if form is :run { return landmarks }
-
   low_width = low_width_of(form)
   marks_at = at + values.size * low_width
   for rank, value in values {

@@ -90,3 +90,11 @@ test "bits that give a value beyond the Ints aren't read as values" {
   expect read_from(lows + [0b0100_0000, 0b01], :elias_fano(63), -1, 2) == [-1, Int.max_value()]
   expect read_from(lows + [0b0100_0000, 0b10], :elias_fano(63), -1, 2) is none
 }
+
+test "a run is added without its values, and joins one that it touches" {
+  var partitions = partition_of([5, 6])
+  partitions.add_run(7, 1 << 50)
+  partitions.add_run(1 << 51, 2)
+  expect partitions.headers.size == 2 and partitions.open(0).count == (1 << 50) + 2
+  expect partitions.values_in(1) == [1 << 51, (1 << 51) + 1]
+}
