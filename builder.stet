@@ -70,11 +70,7 @@ pub fn Builder.finish(take self) -> Sequence {
   var encoded = take @partitions, pending = take @pending
   encode_all_but_last_partition(edit encoded, edit pending)
   if not pending.is_empty() { encoded.add(pending) }
-  encoded.shrink_to_fit()
-  proof partitions.headers_rise(encoded)
-  by_start = Directory.new(encoded.headers.map(header => header.start))
-  by_first = Directory.new(encoded.headers.map(header => header.first))
-  Sequence { partitions: encoded, by_start, by_first }
+  Sequence.from_partitions(encoded)
 }
 
 // The last partition stays pending, since the values that come next may belong in it.

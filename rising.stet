@@ -21,7 +21,8 @@ import ./storage/forms { bits_for, is_rising, is_smallest, max_count }
 import ./storage/frame
 import ./storage/partitions { MarksAhead, Partition, Partitions, Spot, first_spot, no_partition }
 
-// Integers that never decrease. Make one with `Sequence.of` or a Builder. It can't be changed.
+// Integers that never decrease. Make one with `Sequence.of` or a Builder, or load one that was
+// saved. It can't be changed.
 pub type Sequence { partitions: Partitions, by_start: Directory, by_first: Directory }
   claim @by_start.keys == @partitions.headers.map(header => Int(header.start))
   claim @by_first.keys == @partitions.headers.map(header => header.first)
@@ -62,6 +63,16 @@ pub fn Sequence.of(values: [Int]) -> Sequence fails Decrease {
   }
 
   builder.finish()
+}
+
+fn Sequence.from_partitions(take encoded: Partitions) -> Sequence {
+  claim identical(result.partitions, old encoded)
+
+  encoded.shrink_to_fit()
+  proof partitions.headers_rise(encoded)
+  by_start = Directory.new(encoded.headers.map(header => header.start))
+  by_first = Directory.new(encoded.headers.map(header => header.first))
+  Sequence { partitions: encoded, by_start, by_first }
 }
 
 // Returns the number of values, counting each repeat.

@@ -1,8 +1,13 @@
-// Turns a sequence's partitions into the contents of a frame. FORMAT.md describes them.
+// Turns a sequence's partitions into the contents of a frame, and back. FORMAT.md describes them.
 
+import cursor
 import leb128
-import ./forms { Form }
-import ./partitions { Partitions }
+import ./bit_string { BitString }
+import ./forms { Count, Form }
+import ./partitions { Partitions, read_values }
+
+// What's saved of a partition, beside its bits.
+data Description { form: Form, count: Size, first: Int }
 
 pub fn encode(stored: Partitions) -> List<u8> {
   var bytes = List<u8>()
@@ -18,8 +23,63 @@ pub fn encode(stored: Partitions) -> List<u8> {
   bytes
 }
 
+// Returns none unless these are the very bytes that `encode` gives for some partitions. It builds
+// them again from their values, so nothing that a read relies on is taken on trust.
+pub fn decode(bytes: [u8]) -> Partitions? {
+  var input = cursor.new(bytes)
+  descriptions = try read_descriptions(edit input)
+  stored = try rebuild(descriptions, BitString.from_bytes(input.rest))
+
+  // This refuses a form that isn't the smallest, runs that touch, and any kind of padding.
+  if encode(stored) == bytes { stored } else { none }
+}
+
+// The count may be forged, so no room is reserved for it.
+fn read_descriptions(edit input: cursor.Cursor) -> List<Description>? {
+  var descriptions = List<Description>()
+  {
+    for _ in 0..input.varint_size() {
+      form = try form_of(input.u8())
+      count = input.varint_size()
+      descriptions.push(Description { form, count, first: input.zigzag_varint() })
+    }
+  } catch _ {
+    return none
+  }
+
+  descriptions
+}
+
+// Outside a run, each value has a bit of its own, so the work is in proportion to the bytes.
+fn rebuild(descriptions: [Description], bits: BitString) -> Partitions? {
+  var stored = Partitions.new(), at: Size = 0, last = Int.min_value()
+  for description in descriptions {
+    Description { form, count, first } = description
+    if count == 0 or Size.of(stored.size + count) is none or first < last { return none }
+
+    if form is :run {
+      last = try first.checked_add(count - 1)
+      stored.add_run(first, count)
+    } else {
+      values = try read_values(bits, edit at, form, first, try Count.of(count))
+      if values[0] != first or not values.is_sorted() { return none }
+      last = values[count - 1]
+      stored.add(values)
+    }
+  }
+
+  stored
+}
+
 table code_of(form: Form) -> u8 {
   :run                   => 0
   :bitmap                => 1
   :elias_fano(low_width) => 2 + low_width
+}
+
+table form_of(code: u8) -> Form? {
+  0      => :run
+  1      => :bitmap
+  2..=65 => :elias_fano(code - 2)
+  else   => none
 }

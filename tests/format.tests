@@ -34,3 +34,10 @@ test "a sequence is saved as FORMAT.md says" {
     expect codec.hex(Sequence.of(sample.values).save()) == sample.hex
   }
 }
+
+test "what version 1 saved still loads" {
+  for sample in version_1_samples() {
+    bytes = codec.from_hex(sample.hex) else panic("each sample is in hex")
+    expect Sequence.load(bytes).cursor().list() == sample.values
+  }
+}

@@ -1,5 +1,6 @@
-import rising { Sequence }
-import ./samples { Stretch, bursts, values_of }
+import rising { Entry, Sequence }
+import sim
+import ./samples { Stretch, bursts, every_texture, values_of }
 
 type UpToAMillion = Int where 0 <= it <= 1_000_000
 
@@ -19,4 +20,107 @@ test "up to three values between 0 and a million take at most 32 bytes" (
 ) {
   values = numbers.map(number => Int(number)).sorted()
   for count in 0..=3 { expect Sequence.of(values[..count]).save().size <= 32 }
+}
+
+const few: List<Int> = [0, 40, 40, 95, 4096]
+
+fn expect_loads_back(values: [Int]) {
+  original = Sequence.of(values)
+  bytes = original.save()
+  loaded = Sequence.load(bytes)
+  expect loaded.cursor().list() == values and loaded.layout() == original.layout()
+  expect loaded.size_in_bytes() == original.size_in_bytes() and loaded.save() == bytes
+}
+
+test "a loaded sequence can be read and searched" {
+  sequence = Sequence.load(Sequence.of(few).save())
+  expect sequence.size() == 5 and sequence.get(3) == 95
+  expect sequence.successor(1) == Entry { index: 1, value: 40 } and sequence.successor(4097) is none
+  expect_loads_back(few)
+}
+
+test "any Ints load back" (numbers: List<Int>) { expect_loads_back(numbers.sorted()) }
+
+test "any density loads back" (stretches: [Stretch; 3], seed: Int) {
+  expect_loads_back(values_of(stretches, seed))
+  expect_loads_back(bursts(1500, seed))
+}
+
+test "a long sequence loads back" { expect_loads_back(values_of(every_texture())) }
+
+test "runs at both ends of Int load back" {
+  expect_loads_back(
+    List.filled_by(2000, i => Int.min_value() + i)
+      + List.filled_by(2000, i => Int.max_value() - 1999 + i)
+  )
+}
+
+test "sequences that are end to end load one after another" {
+  lists: List<List<Int>> = [
+    [],
+    [Int.min_value(), Int.min_value(), -1, Int.max_value()],
+    [5, 9000, 700_000],
+  ]
+  bytes = lists.flat_map(values => Sequence.of(values).save())
+  expect Sequence.of(lists[2]).save().size <= 32
+
+  var offset = 0
+  for values in lists {
+    loaded = Sequence.load_at(bytes, offset)
+    expect loaded.sequence.cursor().list() == values
+    offset = loaded.end
+  }
+
+  expect offset == bytes.size
+  expect Sequence.load_at(bytes, bytes.size) fails :cut_short
+  for outside in [Int.min_value(), -1, bytes.size + 1, Int.max_value()] {
+    expect Sequence.load_at(bytes, outside) fails :bad_offset(refused) and refused == outside
+  }
+
+  expect Sequence.load(bytes) fails :left_over(count)
+    and count == bytes.size - Sequence.of([]).save().size
+}
+
+test "the bytes around a sequence don't matter" (
+  before: List<u8>,
+  numbers: List<Int>,
+  after: List<u8>,
+) {
+  bytes = Sequence.of(numbers.sorted()).save()
+  loaded = Sequence.load_at(before + bytes + after, before.size)
+  expect loaded.sequence.save() == bytes and loaded.end == before.size + bytes.size
+}
+
+test "a load allocates nothing for the bytes around a sequence" {
+  bytes = List.filled(100_000, u8(1)) + Sequence.of(few).save() + List.filled(100_000, u8(1))
+  expect sim.bytes_allocated(() => { _ = Sequence.load_at(bytes, 100_000) }) < 1000
+}
+
+test "every proper prefix is cut short" {
+  bytes = Sequence.of(few).save()
+  for size in 0..bytes.size {
+    expect Sequence.load(bytes[..size]) fails :cut_short
+    expect Sequence.load_at(bytes[..size], 0) fails :cut_short
+  }
+}
+
+test "a sequence with any one byte changed is refused" {
+  bytes = Sequence.of(few).save()
+  for at in 0..bytes.size {
+    for flipped in 1..256 {
+      var changed = copy bytes
+      changed[at] ^= u8(flipped)
+      expect Sequence.load(changed) fails _
+      expect Sequence.load_at(changed + bytes, 0) fails _
+    }
+  }
+}
+
+test "text isn't a saved sequence" {
+  expect Sequence.load("hello, this is not a sequence of any kind") fails :not_a_sequence
+  expect Sequence.load("h") fails :not_a_sequence
+}
+
+test "a later version is unknown, whatever follows it" {
+  expect Sequence.load([0x89, 'R', 'S', 2]) fails :unknown_version(2)
 }
