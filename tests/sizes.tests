@@ -12,10 +12,12 @@ fn plain_bits(form: Form, values: [Int]) -> i128? {
   }
 }
 
-fn expect_smallest_forms(values: [Int]) {
+fn expect_smallest_forms(values: [Int]) { expect_layout_is_smallest(Sequence.of(values), values) }
+
+pub fn expect_layout_is_smallest(sequence: Sequence, values: [Int]) {
   forms = [Form.run, Form.bitmap] + List.filled_by(64, width => Form.elias_fano(u8(width)))
   var start = 0
-  for partition in Sequence.of(values).layout() {
+  for partition in sequence.layout() {
     expect partition.start == start
     held = values[start..start + partition.count]
     expect plain_bits(partition.form, held) == i128(partition.bits)
