@@ -3,6 +3,10 @@ part of rising
 // How many values a Builder collects before it chooses where to cut them.
 const batch_size = 16 * max_count
 
+// Carrying on cuts the last values again, in batches of this many. Each batch may leave a partition
+// that isn't full, so a smaller one would waste more room, and a larger one more time.
+const reopened_batch_size = 8 * max_count
+
 // A value was below the one before it. The position counts from 0, and is the index that the value
 // would have had.
 pub data Decrease { position: Int, previous: Int, value: Int }
@@ -27,6 +31,44 @@ pub fn Builder.new() -> Builder {
   claim result.values() == [] and result.size() == 0 and result.last is none
 
   Builder { partitions: Partitions.new(), pending: [], last: none }
+}
+
+// Returns a builder that acts as if it had been given all of the sequence's values.
+pub fn Sequence.into_builder(take self) -> Builder {
+  claim result.values() == (old self).values() and result.size() == (old self).size()
+  claim result.last == (old self).values().last()
+  claim never panics
+
+  (number, size) = @settled_part()
+  var cursor = @cursor(), pending = List<Int>()
+  _ = cursor.skip_to_index(size)
+  while cursor.next() is some(value) { pending.push(value) }
+
+  last = @get(@size() - 1)
+  var encoded = take @partitions
+  encoded.truncate(number, size)
+  Builder { partitions: encoded, pending, last }
+}
+
+// Returns how many partitions and values stay encoded when a sequence is carried on. The later cuts
+// were chosen without knowing what would come next, so they're chosen again.
+fn Sequence.settled_part(self) -> (Size, Size) {
+  // This moves a whole batch at a time. If it moved with every value, each step could settle one
+  // more short partition, since the cuts leave any spare room in the first.
+  horizon = @size() / reopened_batch_size * reopened_batch_size - 2 * max_count
+
+  var number = @partitions.headers.size, size = @size()
+  while number > 0 {
+    Partition { start, count, .. } = @partitions.open(number - 1)
+
+    // Only a run is this long. Its end is enough to be cut as a run again, and joined back on.
+    if count > max_count { return (number, size - max_count) }
+    if start < horizon { break }
+    number -= 1
+    size = start
+  }
+
+  (number, size)
 }
 
 // Returns the number of values that have been accepted.

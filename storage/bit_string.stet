@@ -59,6 +59,17 @@ pub fn BitString.add_zeros(edit self, count: Size) {
   @words.grow_to(@size / 64 + 2, 0)
 }
 
+// Keeps just the first `size` bits.
+pub fn BitString.truncate(edit self, size: Size) {
+  proved require size <= @size
+  claim @size == size and every i in 0..size { @has(i) == (old self).has(i) }
+
+  @size = size
+  @words.truncate(size / 64 + 2)
+  @words[size / 64] = lowest_bits(@words[size / 64], u8(size % 64))
+  @words[size / 64 + 1] = 0
+}
+
 pub fn BitString.shrink_to_fit(edit self) {
   claim identical(self, old self)
 

@@ -68,3 +68,12 @@ test "the first ones agree with a plain search" (bytes: List<u8>, start: u8, cou
   expect bits.first_ones(start, ones.size + 1) is none
   if count <= ones.size { expect bits.first_ones(start, count) == copy ones[..count] }
 }
+
+test "truncating leaves only zeros to grow into" {
+  for size in 0..=192 {
+    var bits = BitString.from_bytes([255; 24])
+    bits.truncate(size)
+    bits.add_zeros(200)
+    expect bits.count_ones(0, size) == size and bits.count_ones(size, size + 200) == 0
+  }
+}

@@ -174,6 +174,14 @@ pub fn Partitions.add_run(edit self, first: Int, count: Size) {
   @values = proof_only(@values + values)
 }
 
+// Keeps just the first `size` values, which end in the partition `number - 1`. They have to end
+// where that does, unless it's a run.
+pub fn Partitions.truncate(edit self, number: Size, size: Size) {
+  if @headers.get(number) is some(header) { @bits.truncate(header.bits_at) }
+  @headers.truncate(number)
+  @size = size
+}
+
 // Runs take no memory, so nothing else limits how many values there are.
 pub fn too_many_values(count: Int) -> never {
   proved require count > 1 << 56

@@ -36,8 +36,8 @@ pub fn values_of(stretches: [Stretch], seed: Int = 1) -> List<Int> {
 
 // Makes at least `count` values, from one burst's stretches over and over. The seed chooses their
 // textures, and their lengths and the jump before each burst from every scale.
-pub fn bursts(count: Int, seed: Int) -> List<Int> {
-  var rng = random.new(seed), values = List<Int>(), value = 0
+pub fn bursts(count: Int, seed: Int, start: Int = 0) -> List<Int> {
+  var rng = random.new(seed), values = List<Int>(), value = start
   stretches = List.filled_by(1 + rng.below(2), _ => Stretch {
     texture: Texture.all[rng.below(Texture.all.size)],
     length: 1 + rng.below(1 << rng.below(10)),
