@@ -22,7 +22,7 @@ fn next_gap(pattern: Pattern, edit rng: random.Rng) -> Int {
 }
 
 // Returns the nanoseconds for each of `count` calls, and the work's checksum.
-fn timed(count: Int, work: fn() -> Int) -> (F64, Int) {
+fn timed<E>(count: Int, work: fn() -> Int fails E) -> (F64, Int) {
   start = Clock.monotonic()
   checksum = work()
   ((Clock.monotonic() - start).float_seconds() * 1e9 / F64(count), checksum)
@@ -61,14 +61,33 @@ fn measure(pattern: Pattern, count: Int) -> List<F64> {
     odd
   })
 
-  if got != indexes.sum(index => values[index] & 1)
+  var bytes = List<u8>()
+  (save, _) = timed(count, () => {
+    bytes = sequence.save()
+    bytes.size
+  })
+
+  (load, loaded) = timed(count, () => Sequence.load(bytes).size())
+
+  if loaded != count
+      or got != indexes.sum(index => values[index] & 1)
       or found != expected
       or scanned != values.sum(value => value & 1)
       or skipped != strides.sum(value => value & 1) {
     panic("the sequence disagrees with the plain list")
   }
 
-  [F64(8 * sequence.size_in_bytes()) / F64(count), build, get, search, plain, next, skip]
+  [
+    F64(8 * sequence.size_in_bytes()) / F64(count),
+    build,
+    get,
+    search,
+    plain,
+    next,
+    skip,
+    save,
+    load,
+  ]
 }
 
 fn main() -> u8 {
@@ -77,7 +96,7 @@ fn main() -> u8 {
     Console.print(
       "Bits for each value, and nanoseconds for each call, with {n.with_commas()} values"
     )
-    headings = ["bits", "build", "get", "successor", "plain", "next", "skip_to"]
+    headings = ["bits", "build", "get", "successor", "plain", "next", "skip_to", "save", "load"]
     Console.print(" ".repeat(10) + headings.map(heading => heading.pad_start(10)).join(""))
     for pattern in Pattern.all {
       cells = measure(pattern, n).map(number => number.to_fixed(2).pad_start(10))

@@ -1,7 +1,8 @@
 // Streams a long sequence through a Builder, and checks every value of it, without ever holding
-// them as a list. An argument, if there is one, is the number of values.
+// them as a list. It's saved, loaded and carried on along the way. An argument, if there is one, is
+// the number of values.
 
-import rising { Builder, Entry }
+import rising { Builder, Entry, PartitionInfo, Sequence }
 
 // Each period has a run, and then dense, repeated and sparse values.
 const period = 40_000
@@ -22,6 +23,19 @@ fn check(holds: Bool, what: Str, index: Int) {
   if not holds { panic("{what} is wrong at index {index}") }
 }
 
+fn check_long_run() {
+  count = 10_000_000
+  var builder = Builder.new()
+  for value in 0..count { builder.push(value) }
+  bytes = builder.finish().save()
+  check(bytes.size <= 48, "the saved size of a run", count)
+
+  builder = Sequence.load(bytes).into_builder()
+  builder.push(count)
+  run = PartitionInfo { start: 0, count: count + 1, form: :run, bits: 0 }
+  check(builder.finish().layout() == [run], "a continued run", count)
+}
+
 fn main() {
   count = if Env.args().first() is some(arg) {
     arg.to_int() else panic("the argument has to be a number")
@@ -29,9 +43,15 @@ fn main() {
     20_000_000
   }
 
+  check_long_run()
+
   var builder = Builder.new()
-  for index in 0..count { builder.push(value_at(index)) }
-  sequence = builder.finish()
+  for index in 0..count / 2 { builder.push(value_at(index)) }
+  builder = Sequence.load(builder.finish().save()).into_builder()
+  for index in count / 2..count { builder.push(value_at(index)) }
+  bytes = builder.finish().save()
+  sequence = Sequence.load(bytes)
+  check(bytes.size <= sequence.size_in_bytes(), "the saved size", count)
 
   // The four stretches need 0, 2.5, 1.33 and 12 bits a value, which is just under 4 on average.
   check(
