@@ -42,7 +42,13 @@ pub fn Sequence.into_builder(take self) -> Builder {
   (number, size) = @settled_part()
   var cursor = @cursor(), pending = List<Int>()
   _ = cursor.skip_to_index(size)
-  while cursor.next() is some(value) { pending.push(value) }
+  while cursor.next() is some(value) {
+    invariant cursor.values() == @values() and cursor.index == size + pending.size
+    invariant pending == @values()[size..cursor.index]
+    decreases @size() - cursor.index
+
+    pending.push(value)
+  }
 
   last = @get(@size() - 1)
   var encoded = take @partitions
@@ -53,13 +59,22 @@ pub fn Sequence.into_builder(take self) -> Builder {
 // Returns how many partitions and values stay encoded when a sequence is carried on. The later cuts
 // were chosen without knowing what would come next, so they're chosen again.
 fn Sequence.settled_part(self) -> (Size, Size) {
+  claim @partitions.can_truncate(result.0, result.1)
+  claim 0 <= @size() - result.1 < reopened_batch_size + 3 * max_count
+  claim never panics
+
   // This moves a whole batch at a time. If it moved with every value, each step could settle one
   // more short partition, since the cuts leave any spare room in the first.
   horizon = @size() / reopened_batch_size * reopened_batch_size - 2 * max_count
 
   var number = @partitions.headers.size, size = @size()
   while number > 0 {
+    invariant number <= @partitions.headers.size
+    invariant size == (@partitions.headers.get(number)?.start else @size())
+      and horizon <= size <= @size()
+
     Partition { start, count, .. } = @partitions.open(number - 1)
+    proof partitions.has_sizes(@partitions.opened[number - 1], @partitions.bits)
 
     // Only a run is this long. Its end is enough to be cut as a run again, and joined back on.
     if count > max_count { return (number, size - max_count) }
@@ -111,7 +126,7 @@ pub fn Builder.finish(take self) -> Sequence {
 
   var encoded = take @partitions, pending = take @pending
   encode_all_but_last_partition(edit encoded, edit pending)
-  if not pending.is_empty() { encoded.add(pending) }
+  if not pending.is_empty() { add_partition(edit encoded, pending) }
   Sequence.from_partitions(encoded)
 }
 
@@ -127,9 +142,22 @@ fn encode_all_but_last_partition(edit encoded: Partitions, edit pending: List<In
     invariant start == (cuts.get(done - 1) else 0) and start <= pending.size
     invariant encoded.values == all[..old encoded.size + start]
 
-    encoded.add(pending[start..cut])
+    add_partition(edit encoded, pending[start..cut])
     start = cut
   }
 
   pending.remove_range(0, start)
+}
+
+fn add_partition(edit encoded: Partitions, values: [Int]) {
+  require 1 <= values.size <= max_count
+  proved require is_rising(encoded.values + values)
+  claim encoded.size == old encoded.size + values.size
+    and encoded.values == old encoded.values + values
+
+  if not encoded.has_room_for(values.size) {
+    partitions.too_many_values(encoded.size + values.size)
+  }
+
+  encoded.add(values)
 }

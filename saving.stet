@@ -9,10 +9,16 @@ pub data Loaded { sequence: Sequence, end: Size }
 
 // Returns the sequence as bytes for the caller to store, which are the same on any machine. There
 // are never more of them than `size_in_bytes()`. FORMAT.md describes them.
-pub fn Sequence.save(self) -> List<u8> { frame.wrap(contents.encode(@partitions)) }
+pub fn Sequence.save(self) -> List<u8> {
+  claim never panics
+
+  frame.wrap(contents.encode(@partitions))
+}
 
 // Loads bytes that hold exactly one saved sequence.
 pub fn Sequence.load(bytes: [u8]) -> Sequence fails LoadError {
+  claim never panics
+
   Loaded { sequence, end } = Sequence.load_at(bytes, 0)
   if end < bytes.size { fail :left_over(bytes.size - end) }
   sequence
@@ -20,6 +26,8 @@ pub fn Sequence.load(bytes: [u8]) -> Sequence fails LoadError {
 
 // Loads the saved sequence that starts at an offset. The bytes before and after it aren't read.
 pub fn Sequence.load_at(bytes: [u8], offset: Int) -> Loaded fails LoadError {
+  claim never panics
+
   if not (0 <= offset <= bytes.size) { fail :bad_offset(offset) }
 
   inside = frame.unwrap(bytes[offset..])

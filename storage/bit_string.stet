@@ -222,22 +222,53 @@ inline fn BitString.next_bit(self, start: Size, flip: u64) -> Size {
   at + word.trailing_zeros()
 }
 
+// Whether these are the positions of the first ones from `start` on.
+pub spec fn BitString.are_first_ones(self, found: [Int], start: Int) -> Bool {
+  every rank, at in found {
+    start + rank <= at < @size and @has(at) and @ones_before(at) == @ones_before(start) + rank
+  }
+}
+
 // Returns the positions of the first `count` ones from `start` on, or none if there are too few.
 pub fn BitString.first_ones(self, start: Size, count: Size) -> List<Int>? {
+  claim (result is none) == (@ones_before(max(start, @size)) < @ones_before(start) + count)
+  claim if result is some(found) { found.size == count and @are_first_ones(found, start) }
+  claim never panics
+  claim terminates
+
   var found = List<Int>(), at: Int = start
   found.reserve_exact(count)
   while found.size < count {
+    invariant found.size <= count and start + found.size <= at and @are_first_ones(found, start)
+    invariant found.size == count or @ones_before(at) == @ones_before(start) + found.size
+    decreases max(@size + 64 - at, 0)
+
+    proof counts_rise(self, max(start, @size), at)
     if at >= @size { return none }
 
     var word = @window(at)
+    spec var passed = 0
     while word != 0 and found.size < count {
+      invariant found.size <= count and @are_first_ones(found, start)
+      invariant 0 <= passed <= 64 and start + found.size <= at + passed
+      invariant every k in 0..64 { has_bit(word, k) == (k >= passed and @has(at + k)) }
+      invariant @ones_before(at + passed) == @ones_before(start) + found.size
+      decreases count - found.size
+
+      proof no_ones_between(self, at + passed, at + word.trailing_zeros())
+      proof count_steps(self, at + word.trailing_zeros())
+      spec passed = word.trailing_zeros() + 1
       found.push(at + word.trailing_zeros())
       word = masks.clear_first_set_bit(word)
     }
 
+    proof if word == 0 { no_ones_between(self, at + passed, at + 64) }
     at += 64
   }
 
+  proof if count > 0 { counts_rise(self, found[count - 1] + 1, @size) }
+  proof if count > 0 { count_steps(self, found[count - 1]) }
+  proof counts_rise(self, start, max(start, @size))
   found
 }
 

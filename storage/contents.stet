@@ -54,8 +54,10 @@ fn read_descriptions(edit input: cursor.Cursor) -> List<Description>? {
 fn rebuild(descriptions: [Description], bits: BitString) -> Partitions? {
   var stored = Partitions.new(), at: Size = 0, last = Int.min_value()
   for description in descriptions {
+    invariant stored.values.is_empty() or stored.values[stored.size - 1] == last
+
     Description { form, count, first } = description
-    if count == 0 or Size.of(stored.size + count) is none or first < last { return none }
+    if count == 0 or not stored.has_room_for(count) or first < last { return none }
 
     if form is :run {
       last = try first.checked_add(count - 1)

@@ -99,7 +99,7 @@ pub fn Partitions.new() -> Partitions {
 // Adds a partition in its smallest form.
 pub fn Partitions.add(edit self, values: [Int]) {
   require 1 <= values.size <= max_count
-  proved require is_rising(@values + values)
+  proved require is_rising(@values + values) and @has_room_for(values.size)
   claim @size == old @size + values.size and @values == old @values + values
 
   shape = shape_of(values)
@@ -108,7 +108,6 @@ pub fn Partitions.add(edit self, values: [Int]) {
   if form is :run { return @add_run(values[0], values.size) }
 
   spec before = self
-  size = Size.of(@size + values.size) else too_many_values(@size + values.size)
   bits_at = @bits.size
   @bits.add_zeros(bits)
   landmarks = write_values(edit @bits, bits_at, form, values)
@@ -132,19 +131,25 @@ pub fn Partitions.add(edit self, values: [Int]) {
   }
 
   @opened = proof_only(@opened + [added])
-  @size = size
+  @size += values.size
   @values = proof_only(@values + values)
+}
+
+pub spec fn run_values(first: Int, count: Int) -> List<Int> {
+  claim result.size == max(count, 0) and every rank, value in result { value == first + rank }
+
+  range_list(first, first + count)
 }
 
 // Adds consecutive values. A run has no bits to search, so it can grow to any length under one
 // header.
 pub fn Partitions.add_run(edit self, first: Int, count: Size) {
-  spec values = range_list(first, first + count)
-  proved require count > 0 and first + count - 1 <= Int.max_value()
+  proved require count > 0 and @has_room_for(count) and first + count - 1 <= Int.max_value()
   proved require @values.is_empty() or @values[@size - 1] <= first
-  claim @size == old @size + count and @values == old @values + values
+  claim @size == old @size + count and @values == old @values + run_values(first, count)
 
-  size = Size.of(@size + count) else too_many_values(@size + count)
+  spec values = run_values(first, count)
+  prove every value in values { Int.min_value() <= value <= Int.max_value() }
   if @ends_with_run_up_to(first) {
     spec last = @opened[@opened.size - 1]
     spec longer = Partition { ..last, count: last.count + count, values: last.values + values }
@@ -170,19 +175,43 @@ pub fn Partitions.add_run(edit self, first: Int, count: Size) {
     @opened = proof_only(@opened + [added])
   }
 
-  @size = size
+  @size += count
   @values = proof_only(@values + values)
 }
 
-// Keeps just the first `size` values, which end in the partition `number - 1`. They have to end
-// where that does, unless it's a run.
+// Whether the first `size` values fill `number` partitions. Only a run can be cut short.
+pub spec fn Partitions.can_truncate(self, number: Int, size: Int) -> Bool {
+  if number == 0 { return size == 0 }
+
+  @opened.get(number - 1) is some(last)
+    and last.start < size <= last.start + last.count
+    and (last.form is :run or size == last.start + last.count)
+}
+
+// Keeps just the first `size` values, which are in the first `number` partitions.
 pub fn Partitions.truncate(edit self, number: Size, size: Size) {
+  proved require @can_truncate(number, size)
+  claim @size == size and @values == (old @values)[..size]
+
+  spec before = self
+  proof parts_rise(self)
   if @headers.get(number) is some(header) { @bits.truncate(header.bits_at) }
   @headers.truncate(number)
+
+  spec kept = first_partitions(@opened, number, size)
+  prove every i, partition in kept { partition.is_in(@bits) } by {
+    later_bits_leave_it_alone(@opened[i], before.bits, @bits)
+    if partition.count < @opened[i].count { run_shortens(@opened[i], @bits, partition) }
+  }
+
+  @opened = proof_only(kept)
   @size = size
+  @values = proof_only(@values[..size])
 }
 
 // Runs take no memory, so nothing else limits how many values there are.
+pub fn Partitions.has_room_for(self, count: Size) -> Bool { @size + count <= 1 << 56 }
+
 pub fn too_many_values(count: Int) -> never {
   proved require count > 1 << 56
 
@@ -257,6 +286,8 @@ pub fn read_values(
   count: Count,
 ) -> List<Int>? {
   proved require form is not :run
+  claim if result is some(values) { values.size == count }
+  claim never panics
 
   low_width = low_width_of(form)
   marks_at = try Size.of(at + count * low_width)
@@ -265,7 +296,10 @@ pub fn read_values(
 
   // Each mark is replaced by its value.
   room = distance(first, Int.max_value())
+  spec marks = values
   for rank in 0..count {
+    invariant values.size == count and every i in rank..count { values[i] == marks[i] }
+
     high = u64(values[rank] - marks_at - (if form is :bitmap { 0 } else { rank }))
     offset = (high <<% low_width) | bits.field(at + rank * low_width, low_width)
     if offset >> low_width != high or offset > room { return none }

@@ -176,8 +176,8 @@ proof fn one_more_is_written(
 }
 
 proof fn later_bits_leave_it_alone(partition: Partition, before: BitString, after: BitString) {
-  require partition.is_in(before), before.size <= after.size
-  require every i in 0..before.size { after.has(i) == before.has(i) }
+  require partition.is_in(before), partition.end_at <= after.size
+  require every i in 0..partition.end_at { after.has(i) == before.has(i) }
   claim partition.is_in(after)
 
   Partition { count, form, low_width, lows_at, marks_at, values, .. } = partition
@@ -195,6 +195,39 @@ proof fn runs_join(last: Partition, bits: BitString, values: [Int], longer: Part
   require longer.count == last.count + values.size, longer.values == last.values + values
   require identical(longer, Partition { ..last, count: longer.count, values: longer.values })
   claim longer.is_in(bits)
+}
+
+proof fn run_shortens(run: Partition, bits: BitString, shorter: Partition) {
+  require run.is_in(bits), run.form is :run
+  require 0 < shorter.count <= run.values.size, shorter.values == run.values[..shorter.count]
+  require identical(shorter, Partition { ..run, count: shorter.count, values: shorter.values })
+  claim shorter.is_in(bits)
+}
+
+// The first `number` partitions, with the last of them ending at the index `size`.
+spec fn first_partitions(opened: [Partition], number: Int, size: Size) -> [Partition] {
+  last = opened.get(number - 1) else return []
+  count = (size - last.start).clamp(0, last.count)
+  opened[..number - 1] + [Partition { ..last, count, values: last.values.first_items(count) }]
+}
+
+proof fn parts_rise(partitions: Partitions) {
+  spec opened = partitions.opened
+  claim every partition in opened {
+    partition.has_sizes() and partition.lows_at <= partition.end_at <= partitions.bits.size
+  }
+
+  claim every j in 0..opened.size {
+    every i in 0..j {
+      opened[i].start + opened[i].count <= opened[j].start and opened[i].end_at <= opened[j].lows_at
+    }
+  }
+
+  prove every partition in opened {
+    partition.has_sizes() and partition.lows_at <= partition.end_at <= partitions.bits.size
+  } by {
+    has_sizes(partition, partitions.bits)
+  }
 }
 
 pub proof fn starts_with_its_first(partitions: Partitions, number: Int) {
