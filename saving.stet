@@ -10,6 +10,7 @@ pub data Loaded { sequence: Sequence, end: Size }
 // Returns the sequence as bytes for the caller to store, which are the same on any machine. There
 // are never more of them than `size_in_bytes()`. FORMAT.md describes them.
 pub fn Sequence.save(self) -> List<u8> {
+  claim frame.is_frame(result)
   claim never panics
 
   frame.wrap(contents.encode(@partitions))
@@ -26,6 +27,11 @@ pub fn Sequence.load(bytes: [u8]) -> Sequence fails LoadError {
 
 // Loads the saved sequence that starts at an offset. The bytes before and after it aren't read.
 pub fn Sequence.load_at(bytes: [u8], offset: Int) -> Loaded fails LoadError {
+  claim (fails :bad_offset(_)) == not (0 <= offset <= bytes.size)
+  claim if succeeds {
+    offset < result.end <= bytes.size and frame.is_frame(bytes[offset..result.end])
+  }
+
   claim never panics
 
   if not (0 <= offset <= bytes.size) { fail :bad_offset(offset) }
@@ -33,4 +39,29 @@ pub fn Sequence.load_at(bytes: [u8], offset: Int) -> Loaded fails LoadError {
   inside = frame.unwrap(bytes[offset..])
   encoded = contents.decode(inside) else fail :damaged
   Loaded { sequence: Sequence.from_partitions(encoded), end: offset + frame.overhead + inside.size }
+}
+
+// Every proper prefix of a saved sequence is cut short, whatever comes before it.
+pub proof fn prefix_is_cut_short(sequence: Sequence, bytes: [u8], offset: Int) {
+  spec saved = sequence.save()
+
+  require 0 <= offset <= bytes.size <= 1 << 48
+  require bytes[offset..].is_prefix_of(saved), bytes.size - offset < saved.size
+
+  claim Sequence.load_at(bytes, offset) fails :cut_short
+  claim offset > 0 or Sequence.load(bytes) fails :cut_short
+}
+
+// A saved sequence with any one byte changed is refused, whatever is around it.
+pub proof fn changed_byte_is_refused(sequence: Sequence, bytes: [u8], offset: Int, at: Int) {
+  spec saved = sequence.save()
+
+  require 0 <= offset <= bytes.size <= 1 << 48, frame.has_one_change(bytes[offset..], saved, at)
+
+  claim Sequence.load_at(bytes, offset) fails _
+  claim offset > 0 or Sequence.load(bytes) fails _
+
+  if Sequence.load_at(bytes, offset) returns loaded {
+    frame.change_leaves_no_frame(bytes[offset..], saved, at, loaded.end - offset)
+  }
 }

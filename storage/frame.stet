@@ -1,6 +1,8 @@
 // What goes around the contents of a saved sequence, to say what they are, where they end and
 // whether they've been damaged. FORMAT.md describes it.
 
+part proofs/frame
+
 import crc
 
 // No text starts with the first of these bytes.
@@ -41,7 +43,39 @@ pub LoadError is Shown {
   }
 }
 
+// Whether the bytes are one whole frame.
+pub spec fn is_frame(bytes: [u8]) -> Bool {
+  end = bytes.size - checksum_size
+  end >= contents_at
+    and bytes[0] == magic[0]
+    and bytes[1] == magic[1]
+    and bytes[2] == magic[2]
+    and bytes[version_at] == version
+    and little_endian(bytes[size_at..size_check_at]) == end - contents_at
+    and has_size_check(bytes)
+    and little_endian(bytes[end..]) == crc.crc32_of(0, bytes[..end])
+}
+
+spec fn has_size_check(bytes: [u8]) -> Bool {
+  bytes.size >= contents_at
+    and bytes[4] ^ bytes[5] ^ bytes[6] ^ bytes[7] ^ bytes[8] ^ bytes[9] == bytes[size_check_at]
+}
+
+pub spec fn contents_of(frame: [u8]) -> [u8] {
+  if frame.size < overhead { [] } else { frame[contents_at..frame.size - checksum_size] }
+}
+
+// Whether the bytes start with those that were saved, apart from the one at `at`.
+pub spec fn has_one_change(bytes: [u8], saved: [u8], at: Int) -> Bool {
+  0 <= at < saved.size <= bytes.size
+    and bytes[at] != saved[at]
+    and bytes[..saved.size] == saved.with_item_at(at, bytes[at])
+}
+
 pub fn wrap(contents: [u8]) -> List<u8> {
+  claim is_frame(result) and contents_of(result) == contents
+  claim result.size == contents.size + overhead
+
   var bytes = List<u8>()
   bytes.reserve_exact(contents.size + overhead)
   bytes.extend(magic)
@@ -58,6 +92,22 @@ pub fn wrap(contents: [u8]) -> List<u8> {
 
 // Returns the contents of the frame at the start of the bytes, and doesn't look beyond it.
 pub fn unwrap(bytes: [u8]) -> [u8] fails LoadError {
+  claim if succeeds {
+    result.size + overhead <= bytes.size
+      and is_frame(bytes[..result.size + overhead])
+      and result == contents_of(bytes[..result.size + overhead])
+  }
+
+  claim every frame: List<u8> {
+    if is_frame(frame) and frame.is_prefix_of(bytes) { succeeds and result == contents_of(frame) }
+  }
+
+  claim every frame: List<u8> {
+    if is_frame(frame) and bytes.is_prefix_of(frame) and bytes.size < frame.size {
+      fails :cut_short
+    }
+  }
+
   if not magic.starts_with(bytes.first_items(magic.size)) { fail :not_a_sequence }
   found = bytes.get(version_at) else fail :cut_short
   if found != version { fail :unknown_version(found) }
