@@ -178,6 +178,14 @@ pub fn Sequence.layout(self) -> List<PartitionInfo> {
       and partition.bits == bits_for(partition.form, @values()[partition.start..end])
   }
 
+  // Two runs that touch are one partition.
+  claim every number in 1..result.size {
+    start = result[number].start
+    if result[number - 1].form is :run and result[number].form is :run {
+      0 < start < @size() and @values()[start] != @values()[start - 1] + 1
+    }
+  }
+
   // Those are the bits that it really takes.
   claim result.size == @partitions.opened.size and every number, partition in @partitions.opened {
     result[number].bits == partition.end_at - partition.lows_at

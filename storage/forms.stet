@@ -68,6 +68,15 @@ pub spec fn is_smallest(form: Form, values: [Int]) -> Bool {
   }
 }
 
+// Whether a form is the one that's chosen for some values, where several are as small.
+pub spec fn is_chosen(form: Form, values: [Int]) -> Bool {
+  opaque
+
+  any shape: Shape {
+    is_shape_of(shape, values) and smallest_encoding(shape).form == form
+  }
+}
+
 pub spec fn holds_exactly(form: Form, values: [Int]) -> Bool {
   match form {
     :run => every i in 0..values.size { values[i] == values[0] + i }

@@ -44,6 +44,7 @@ pub type Partitions {
   claim @values.size == @size and is_rising(@values)
   claim are_headers_of(@headers, @opened)
   claim are_end_to_end(@opened, @size, @bits.size)
+  claim are_runs_joined(@opened)
   claim every partition in @opened { partition.is_part_of(@values) }
   claim every partition in @opened { partition.is_in(@bits) }
 
@@ -96,15 +97,24 @@ pub fn Partitions.new() -> Partitions {
   }
 }
 
+// Whether the partitions are those from before, and then one that has these values.
+pub spec fn Partitions.has_one_more(self, before: [Partition], values: [Int]) -> Bool {
+  @opened.size == before.size + 1
+    and (every i, partition in before { identical(@opened[i], partition) })
+    and @opened[before.size].values == values
+}
+
 // Adds a partition in its smallest form.
 pub fn Partitions.add(edit self, values: [Int]) {
   require 1 <= values.size <= max_count
   proved require is_rising(@values + values) and @has_room_for(values.size)
   claim @size == old @size + values.size and @values == old @values + values
+  claim forms.holds_exactly(:run, values) or @has_one_more(old @opened, values)
 
   shape = shape_of(values)
   Encoding { form, bits } = smallest_encoding(shape)
   proof forms.choice_is_smallest(shape, values)
+  proof forms.run_is_smallest(form, values)
   if form is :run { return @add_run(values[0], values.size) }
 
   spec before = self
@@ -147,6 +157,8 @@ pub fn Partitions.add_run(edit self, first: Int, count: Size) {
   proved require count > 0 and @has_room_for(count) and first + count - 1 <= Int.max_value()
   proved require @values.is_empty() or @values[@size - 1] <= first
   claim @size == old @size + count and @values == old @values + run_values(first, count)
+  claim (old @opened).last() is some(last) and last.is_run_up_to(first)
+    or @has_one_more(old @opened, run_values(first, count))
 
   spec values = run_values(first, count)
   prove every value in values { Int.min_value() <= value <= Int.max_value() }

@@ -33,6 +33,7 @@ pub proof fn choice_is_smallest(shape: Shape, values: [Int]) {
   require is_rising(values), is_shape_of(shape, values)
 
   claim is_smallest(encoding.form, values) and encoding.bits == bits_for(encoding.form, values)
+  claim is_chosen(encoding.form, values)
 
   shape_says_enough(shape, values, encoding.form)
   prove every other: Form {
@@ -55,4 +56,17 @@ pub proof fn smallest_has_few_marks(form: Form, values: [Int]) {
     prove bits_for(form, values) <= bits_for(:elias_fano(width + 1), values)
     prove u64(span) >> (width + 1) == (u64(span) >> width) / 2 by bits
   }
+}
+
+pub proof fn only_one_is_chosen(a: Form, b: Form, values: [Int]) {
+  require is_chosen(a, values), is_chosen(b, values)
+  claim a == b
+}
+
+// A run is the smallest form for any values that it can hold, and no other form is as small.
+pub proof fn run_is_smallest(form: Form, values: [Int]) {
+  require values.size > 0, is_rising(values), is_smallest(form, values)
+  claim (form is :run) == holds_exactly(:run, values)
+
+  prove if holds_exactly(:run, values) { bits_for(form, values) <= bits_for(:run, values) }
 }

@@ -24,6 +24,16 @@ spec fn are_end_to_end(opened: [Partition], size: Int, bit_count: Int) -> Bool {
     }
 }
 
+spec fn are_runs_joined(opened: [Partition]) -> Bool {
+  every i in 1..opened.size {
+    not (opened[i].form is :run and opened[i - 1].is_run_up_to(opened[i].first))
+  }
+}
+
+pub spec fn Partition.is_run_up_to(self, value: Int) -> Bool {
+  @form is :run and @first + @count == value
+}
+
 pub spec fn Partition.is_part_of(self, values: [Int]) -> Bool {
   @count > 0 and @start + @count <= values.size and @values == values[@start..@start + @count]
 }
@@ -45,7 +55,7 @@ pub spec fn Partition.has_sizes(self) -> Bool {
     and @first == @values[0]
     and is_rising(@values)
     and is_smallest(@form, @values)
-    and (@form is :run or @count <= max_count)
+    and (@form is :run or @count <= max_count and forms.is_chosen(@form, @values))
     and @low_width == low_width_of(@form)
     and @marks_at == @lows_at + @count * @low_width
     and @end_at == @lows_at + bits_for(@form, @values)
