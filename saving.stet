@@ -10,9 +10,11 @@ pub data Loaded { sequence: Sequence, end: Size }
 // Returns the sequence as bytes for the caller to store, which are the same on any machine. There
 // are never more of them than `size_in_bytes()`. FORMAT.md describes them.
 pub fn Sequence.save(self) -> List<u8> {
-  claim frame.is_frame(result)
+  claim frame.is_frame(result) and frame.contents_of(result) == contents.encoding_of(@partitions)
+  claim result.size <= @size_in_bytes()
   claim never panics
 
+  proof contents.encoding_is_short(@partitions)
   frame.wrap(contents.encode(@partitions))
 }
 

@@ -35,6 +35,17 @@ pub spec fn BitString.ones_before(self, at: Int) -> Int {
 
 pub spec fn BitString.zeros_before(self, at: Int) -> Int { at - @ones_before(at) }
 
+pub spec fn BitString.byte_at(self, index: Int) -> u8 {
+  if 0 <= index < 8 * @words.size { byte_of(@words[index / 8], index % 8) } else { 0 }
+}
+
+// The bytes that hold the bits.
+pub spec fn BitString.bytes(self) -> List<u8> {
+  claim result.size == (@size + 7) / 8 and every index, byte in result { byte == @byte_at(index) }
+
+  range_list(0, (@size + 7) / 8).map(index => @byte_at(index))
+}
+
 pub fn BitString.new() -> BitString {
   claim result.size == 0
 
@@ -77,16 +88,24 @@ pub fn BitString.shrink_to_fit(edit self) {
 }
 
 pub fn BitString.size_in_bytes(self) -> Int {
-  claim @size < 8 * result <= @size + 128
+  claim @size + 64 < 8 * result <= @size + 128
 
   8 * @words.size
 }
 
 // Appends the bits, eight to a byte and lowest first. The last byte is filled up with zeros.
 pub fn BitString.put_bytes(self, edit bytes: List<u8>) {
+  claim bytes == old bytes + @bytes()
+
   end = bytes.size + (@size + 7) / 8
   bytes.reserve_exact(8 * @words.size)
-  for word in @words { bytes.put_le64(word) }
+  for done, word in @words {
+    invariant bytes.size == old bytes.size + 8 * done and (old bytes).is_prefix_of(bytes)
+    invariant every index in 0..8 * done { bytes[old bytes.size + index] == @byte_at(index) }
+
+    bytes.put_le64(word)
+  }
+
   bytes.truncate(end)
 }
 

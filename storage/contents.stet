@@ -1,5 +1,7 @@
 // Turns a sequence's partitions into the contents of a frame, and back. FORMAT.md describes them.
 
+part proofs/contents
+
 import cursor
 import leb128
 import ./bit_string { BitString }
@@ -9,10 +11,37 @@ import ./partitions { Partitions, read_values }
 // What's saved of a partition, beside its bits.
 data Description { form: Form, count: Size, first: Int }
 
+pub spec fn encoding_of(stored: Partitions) -> List<u8> {
+  descriptions_bytes(descriptions_of(stored)) + stored.bits.bytes()
+}
+
+spec fn descriptions_of(stored: Partitions) -> List<Description> {
+  stored.opened.map(partition => Description {
+    form: partition.form,
+    count: partition.count,
+    first: partition.first,
+  })
+}
+
+spec fn descriptions_bytes(descriptions: [Description]) -> List<u8> {
+  leb128.encoding(descriptions.size) + descriptions.flat_map(description_bytes)
+}
+
+spec fn description_bytes(description: Description) -> List<u8> {
+  Description { form, count, first } = description
+  [code_of(form)] + leb128.encoding(count) + leb128.encoding(Int(leb128.zigzag(first)))
+}
+
 pub fn encode(stored: Partitions) -> List<u8> {
+  claim result == encoding_of(stored)
+
   var bytes = List<u8>()
   leb128.put(edit bytes, u64(stored.headers.size))
   for number in 0..stored.headers.size {
+    invariant bytes
+      == leb128.encoding(stored.headers.size)
+        + descriptions_of(stored)[..number].flat_map(description_bytes)
+
     partition = stored.open(number)
     bytes.push(code_of(partition.form))
     leb128.put(edit bytes, u64(partition.count))
