@@ -54,10 +54,35 @@ pub fn BitString.new() -> BitString {
 
 // Returns all the bits of some bytes, in the order that `put_bytes` writes them.
 pub fn BitString.from_bytes(bytes: [u8]) -> BitString {
+  claim result.size == 8 * bytes.size
+  claim every index, byte in bytes { result.byte_at(index) == byte }
+
   whole = bytes.size / 8
   var words = List.filled(whole + 2, u64(0))
-  for index in 0..whole { words[index] = bytes.load_le64(8 * index) }
-  for at in 8 * whole..bytes.size { words[whole] |= u64(bytes[at]) << (8 * (at % 8)) }
+  for index in 0..whole {
+    invariant words.size == whole + 2 and words[whole] == 0 and words[whole + 1] == 0
+    invariant every i in 0..index { words[i] == bytes.load_le64(8 * i) }
+
+    words[index] = bytes.load_le64(8 * index)
+  }
+
+  var rest: u64 = 0
+  for k, byte in bytes[8 * whole..] {
+    invariant every i in 0..8 {
+      byte_of(rest, i) == if i < k { bytes[8 * whole + i] } else { 0 }
+    }
+
+    invariant rest >> (8 * k) == 0
+
+    proof byte_is_added(rest, k, byte)
+    rest |= u64(byte) << (8 * k)
+  }
+
+  words[whole] = rest
+  prove every index in 0..8 * whole { byte_of(words[index / 8], index % 8) == bytes[index] } by {
+    load_has_its_bytes(bytes, index / 8 * 8, index % 8)
+  }
+
   BitString { words, size: 8 * bytes.size }
 }
 

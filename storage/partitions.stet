@@ -4,7 +4,7 @@
 // the code that finds it. Here both are called the partition's marks. A value's rank is its index
 // within the partition, and its position is where its one is among the marks.
 
-part proofs/layout, proofs/marks, proofs/seeking, proofs/stepping
+part proofs/layout, proofs/marks, proofs/loading, proofs/seeking, proofs/stepping
 
 import masks
 import ./bit_string { BitString, Width, count_steps, counts_rise, lowest_bits }
@@ -299,21 +299,51 @@ pub fn read_values(
 ) -> List<Int>? {
   proved require form is not :run
   claim if result is some(values) { values.size == count }
+  claim every written: Partition {
+    if written.is_at(bits, old at, form, first, count) {
+      result is some(values) and values == written.values and at == written.end_at
+    }
+  }
+
   claim never panics
 
   low_width = low_width_of(form)
+  prove every written: Partition {
+    if written.is_at(bits, at, form, first, count) {
+      written.has_marks_at(bits, at + count * low_width)
+    }
+  } by {
+    marks_are_there(written, bits)
+  }
+
   marks_at = try Size.of(at + count * low_width)
   var values = try bits.first_ones(marks_at, count)
   end_at = values[count - 1] + 1
+  prove every written: Partition {
+    if written.is_at(bits, at, form, first, count) { written.has_marks(values) }
+  } by {
+    first_ones_are_marks(written, bits, values)
+  }
 
   // Each mark is replaced by its value.
   room = distance(first, Int.max_value())
   spec marks = values
   for rank in 0..count {
     invariant values.size == count and every i in rank..count { values[i] == marks[i] }
+    invariant every written: Partition {
+      if written.is_at(bits, at, form, first, count) { values[..rank] == written.values[..rank] }
+    }
 
     high = u64(values[rank] - marks_at - (if form is :bitmap { 0 } else { rank }))
     offset = (high <<% low_width) | bits.field(at + rank * low_width, low_width)
+    prove every written: Partition {
+      if written.is_at(bits, at, form, first, count) {
+        offset >> low_width == high and first + offset == written.values[rank]
+      }
+    } by {
+      mark_gives_offset(written, bits, rank, high)
+    }
+
     if offset >> low_width != high or offset > room { return none }
     values[rank] = first +% Int.wrap(offset)
   }

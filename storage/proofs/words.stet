@@ -65,3 +65,29 @@ proof fn table_finds_one(byte: u8, skipped: Int) {
 
   claim skipped < 8 and bit < 8 and has_bit(byte, bit) and ones_below(byte, bit) == skipped by bits
 }
+
+proof fn byte_is_added(word: u64, k: Int, byte: u8) {
+  spec sum = word | (u64(byte) <<% (8 * k))
+
+  require 0 <= k < 7, word >> (8 * k) == 0
+
+  claim sum >> (8 * k + 8) == 0 by bits
+  claim every i in 0..8 {
+    byte_of(sum, i) == if i == k { byte } else { byte_of(word, i) }
+  } by bits
+}
+
+proof fn load_has_its_bytes(bytes: [u8], at: Int, k: Int) {
+  require 0 <= at <= bytes.size - 8, 0 <= k < 8
+  claim byte_of(bytes.load_le64(at), k) == bytes[at + k] by { cases k }
+}
+
+proof fn byte_has_its_bit(word: u64, k: Int, bit: Int) {
+  require 0 <= k < 8, 0 <= bit < 8
+  claim has_bit(word, 8 * k + bit) == has_bit(byte_of(word, k), bit) by bits
+}
+
+proof fn same_bits_make_same_byte(a: u8, b: u8) {
+  require every bit in 0..8 { has_bit(a, bit) == has_bit(b, bit) }
+  claim a == b by bits
+}
