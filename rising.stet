@@ -186,9 +186,12 @@ pub fn Sequence.layout(self) -> List<PartitionInfo> {
     }
   }
 
-  // Those are the bits that it really takes.
+  // Those are the partitions that it really has, and the bits that they really take.
   claim result.size == @partitions.opened.size and every number, partition in @partitions.opened {
     result[number].bits == partition.end_at - partition.lows_at
+      and result[number].start == partition.start
+      and result[number].count == partition.count
+      and result[number].form == partition.form
   }
 
   prove every partition in @partitions.opened {

@@ -7,10 +7,14 @@ pub type LoadError = frame.LoadError
 // A sequence that was loaded, and the offset just past its last byte.
 pub data Loaded { sequence: Sequence, end: Size }
 
+spec fn Sequence.is_saved_as(self, bytes: [u8]) -> Bool {
+  frame.is_frame(bytes) and frame.contents_of(bytes) == contents.encoding_of(@partitions)
+}
+
 // Returns the sequence as bytes for the caller to store, which are the same on any machine. There
 // are never more of them than `size_in_bytes()`. FORMAT.md describes them.
 pub fn Sequence.save(self) -> List<u8> {
-  claim frame.is_frame(result) and frame.contents_of(result) == contents.encoding_of(@partitions)
+  claim @is_saved_as(result)
   claim result.size <= @size_in_bytes()
   claim never panics
 
@@ -31,7 +35,19 @@ pub fn Sequence.load(bytes: [u8]) -> Sequence fails LoadError {
 pub fn Sequence.load_at(bytes: [u8], offset: Int) -> Loaded fails LoadError {
   claim (fails :bad_offset(_)) == not (0 <= offset <= bytes.size)
   claim if succeeds {
-    offset < result.end <= bytes.size and frame.is_frame(bytes[offset..result.end])
+    offset < result.end <= bytes.size and result.sequence.is_saved_as(bytes[offset..result.end])
+  }
+
+  claim every original: Sequence {
+    every saved: List<u8> {
+      if 0 <= offset <= bytes.size
+          and original.is_saved_as(saved)
+          and saved.is_prefix_of(bytes[offset..]) {
+        succeeds
+          and result.end == offset + saved.size
+          and result.sequence.partitions.is_like(original.partitions)
+      }
+    }
   }
 
   claim never panics
@@ -41,6 +57,49 @@ pub fn Sequence.load_at(bytes: [u8], offset: Int) -> Loaded fails LoadError {
   inside = frame.unwrap(bytes[offset..])
   encoded = contents.decode(inside) else fail :damaged
   Loaded { sequence: Sequence.from_partitions(encoded), end: offset + frame.overhead + inside.size }
+}
+
+// What's saved is what's loaded, whatever is around it.
+pub proof fn loads_back_at(sequence: Sequence, bytes: [u8], offset: Int) {
+  spec saved = sequence.save()
+
+  require 0 <= offset <= bytes.size <= 1 << 48, saved.is_prefix_of(bytes[offset..])
+
+  claim Sequence.load_at(bytes, offset) returns loaded
+    and loaded.end == offset + saved.size
+    and loaded.sequence.values() == sequence.values()
+    and loaded.sequence.layout() == sequence.layout()
+    and loaded.sequence.save() == saved
+
+  if Sequence.load_at(bytes, offset) returns loaded {
+    frame.contents_decide_frame(loaded.sequence.save(), saved)
+    same_layout(loaded.sequence, sequence)
+  }
+}
+
+proof fn same_layout(a: Sequence, b: Sequence) {
+  require a.partitions.is_like(b.partitions)
+  claim a.layout() == b.layout()
+
+  prove every number in 0..a.layout().size { a.layout()[number] == b.layout()[number] }
+}
+
+// It also loads by itself, unless something follows it.
+pub proof fn loads_back(sequence: Sequence, bytes: [u8]) {
+  spec saved = sequence.save()
+
+  require bytes.size <= 1 << 48, saved.is_prefix_of(bytes)
+
+  claim if bytes.size > saved.size {
+    Sequence.load(bytes) fails :left_over(count) and count == bytes.size - saved.size
+  } else {
+    Sequence.load(bytes) returns loaded
+      and loaded.values() == sequence.values()
+      and loaded.layout() == sequence.layout()
+      and loaded.save() == saved
+  }
+
+  loads_back_at(sequence, bytes, 0)
 }
 
 // Every proper prefix of a saved sequence is cut short, whatever comes before it.

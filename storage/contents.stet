@@ -11,6 +11,8 @@ import ./partitions { Partitions, read_values }
 // What's saved of a partition, beside its bits.
 data Description { form: Form, count: Size, first: Int }
 
+data UnknownForm {}
+
 pub spec fn encoding_of(stored: Partitions) -> List<u8> {
   descriptions_bytes(descriptions_of(stored)) + stored.bits.bytes()
 }
@@ -55,35 +57,94 @@ pub fn encode(stored: Partitions) -> List<u8> {
 // Returns none unless these are the very bytes that `encode` gives for some partitions. It builds
 // them again from their values, so nothing that a read relies on is taken on trust.
 pub fn decode(bytes: [u8]) -> Partitions? {
+  claim if result is some(stored) { encoding_of(stored) == bytes }
+  claim every original: Partitions {
+    if bytes == encoding_of(original) { result is some(stored) and stored.is_like(original) }
+  }
+
   var input = cursor.new(bytes)
-  descriptions = try read_descriptions(edit input)
-  stored = try rebuild(descriptions, BitString.from_bytes(input.rest))
+  descriptions = read_descriptions(edit input) catch _ { return none }
+  bits = BitString.from_bytes(input.rest)
+  prove every original: Partitions {
+    if bytes == encoding_of(original) { are_parts_of(descriptions, bits, original) }
+  } by {
+    prove bytes.starts_with(descriptions_bytes(descriptions_of(original)))
+    prove input.rest == original.bits.bytes()
+    bit_string.same_bytes_have_same_bits(original.bits, bits)
+  }
+
+  stored = try rebuild(descriptions, bits)
+  prove every original: Partitions {
+    if bytes == encoding_of(original) { stored.is_like(original) and encoding_of(stored) == bytes }
+  } by {
+    partitions.values_decide_everything(stored, original)
+    prove descriptions_of(stored) == descriptions_of(original)
+  }
 
   // This refuses a form that isn't the smallest, runs that touch, and any kind of padding.
   if encode(stored) == bytes { stored } else { none }
 }
 
 // The count may be forged, so no room is reserved for it.
-fn read_descriptions(edit input: cursor.Cursor) -> List<Description>? {
-  var descriptions = List<Description>()
-  {
-    for _ in 0..input.varint_size() {
-      form = try form_of(input.u8())
-      count = input.varint_size()
-      descriptions.push(Description { form, count, first: input.zigzag_varint() })
+fn read_descriptions(edit input: cursor.Cursor) -> List<Description> {
+  claim every written: List<Description> {
+    if (old input.rest).starts_with(descriptions_bytes(written)) {
+      succeeds and result == written and old input.rest == descriptions_bytes(written) + input.rest
     }
-  } catch _ {
-    return none
+  }
+
+  count = input.varint_size()
+  var descriptions = List<Description>()
+  for done in 0..count {
+    invariant every written: List<Description> {
+      if (old input.rest).starts_with(descriptions_bytes(written)) {
+        count == written.size
+          and descriptions == written[..done]
+          and old input.rest
+            == leb128.encoding(count) + written[..done].flat_map(description_bytes) + input.rest
+      }
+    }
+
+    descriptions.push(read_description(edit input))
   }
 
   descriptions
 }
 
+fn read_description(edit input: cursor.Cursor) -> Description {
+  claim every written: Description {
+    if (old input.rest).starts_with(description_bytes(written)) {
+      succeeds and result == written and old input.rest == description_bytes(written) + input.rest
+    }
+  }
+
+  form = form_of(input.u8()) else fail UnknownForm {}
+  count = input.varint_size()
+  Description { form, count, first: input.zigzag_varint() }
+}
+
 // Outside a run, each value has a bit of its own, so the work is in proportion to the bytes.
 fn rebuild(descriptions: [Description], bits: BitString) -> Partitions? {
+  claim every original: Partitions {
+    if are_parts_of(descriptions, bits, original) {
+      result is some(stored)
+        and stored.starts_like(original, original.opened.size)
+        and stored.values == original.values
+    }
+  }
+
   var stored = Partitions.new(), at: Size = 0, last = Int.min_value()
-  for description in descriptions {
-    invariant stored.values.is_empty() or stored.values[stored.size - 1] == last
+  for done, description in descriptions {
+    invariant last == (stored.values.last() else Int.min_value())
+    invariant every original: Partitions {
+      if are_parts_of(descriptions, bits, original) { stored.is_copy_up_to(original, done, at) }
+    }
+
+    prove every original: Partitions {
+      if are_parts_of(descriptions, bits, original) { stored.fits_next(original, bits, done, at) }
+    } by {
+      partitions.next_partition_fits(stored, original, bits, done, at)
+    }
 
     Description { form, count, first } = description
     if count == 0 or not stored.has_room_for(count) or first < last { return none }

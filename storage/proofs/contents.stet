@@ -27,3 +27,10 @@ pub proof fn encoding_is_short(stored: Partitions) {
   varint_is_short(stored.headers.size, 9)
   descriptions_are_short(descriptions_of(stored))
 }
+
+// Whether these are the original's descriptions, and its bits with perhaps some more after them.
+spec fn are_parts_of(descriptions: [Description], bits: BitString, original: Partitions) -> Bool {
+  descriptions == descriptions_of(original)
+    and original.bits.size <= bits.size
+    and every at in 0..original.bits.size { bits.has(at) == original.bits.has(at) }
+}

@@ -1,6 +1,18 @@
-// Lemmas about a frame that has had one byte changed.
+// Lemmas about which bytes are frames.
 
 part of frame
+
+pub proof fn contents_decide_frame(a: [u8], b: [u8]) {
+  require is_frame(a), is_frame(b), contents_of(a) == contents_of(b)
+  claim a == b
+
+  end = a.size - checksum_size
+  little_endian_same(a[size_at..size_check_at], b[size_at..size_check_at])
+  prove every i in size_at..size_check_at { a[i] == b[i] }
+  prove a[..contents_at] == b[..contents_at]
+  prove a[..end] == b[..end]
+  little_endian_same(a[end..], b[end..])
+}
 
 // After one byte of a frame has changed, no frame of any size starts there.
 pub proof fn change_leaves_no_frame(bytes: [u8], frame: [u8], at: Int, size: Int) {
