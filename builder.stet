@@ -43,7 +43,6 @@ pub fn Sequence.into_builder(take self) -> Builder {
   var cursor = @cursor(), pending = List<Int>()
   _ = cursor.skip_to_index(size)
   while cursor.next() is some(value) {
-    invariant cursor.values() == @values() and cursor.index == size + pending.size
     invariant pending == @values()[size..cursor.index]
     decreases @size() - cursor.index
 
@@ -69,7 +68,6 @@ fn Sequence.settled_part(self) -> (Size, Size) {
 
   var number = @partitions.headers.size, size = @size()
   while number > 0 {
-    invariant number <= @partitions.headers.size
     invariant size == (@partitions.headers.get(number)?.start else @size())
       and horizon <= size <= @size()
 

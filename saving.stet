@@ -72,16 +72,16 @@ pub proof fn loads_back_at(sequence: Sequence, bytes: [u8], offset: Int) {
     and loaded.sequence.save() == saved
 
   if Sequence.load_at(bytes, offset) returns loaded {
-    frame.contents_decide_frame(loaded.sequence.save(), saved)
     same_layout(loaded.sequence, sequence)
+
+    // Saving it gives the same contents, and so the same frame.
+    frame.contents_decide_frame(loaded.sequence.save(), saved)
   }
 }
 
 proof fn same_layout(a: Sequence, b: Sequence) {
   require a.partitions.is_like(b.partitions)
   claim a.layout() == b.layout()
-
-  prove every number in 0..a.layout().size { a.layout()[number] == b.layout()[number] }
 }
 
 // It also loads by itself, unless something follows it.

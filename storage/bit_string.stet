@@ -59,12 +59,7 @@ pub fn BitString.from_bytes(bytes: [u8]) -> BitString {
 
   whole = bytes.size / 8
   var words = List.filled(whole + 2, u64(0))
-  for index in 0..whole {
-    invariant words.size == whole + 2 and words[whole] == 0 and words[whole + 1] == 0
-    invariant every i in 0..index { words[i] == bytes.load_le64(8 * i) }
-
-    words[index] = bytes.load_le64(8 * index)
-  }
+  for index in 0..whole { words[index] = bytes.load_le64(8 * index) }
 
   var rest: u64 = 0
   for k, byte in bytes[8 * whole..] {
@@ -311,8 +306,6 @@ pub fn BitString.first_ones(self, start: Size, count: Size) -> List<Int>? {
   }
 
   proof if count > 0 { counts_rise(self, found[count - 1] + 1, @size) }
-  proof if count > 0 { count_steps(self, found[count - 1]) }
-  proof counts_rise(self, start, max(start, @size))
   found
 }
 

@@ -68,8 +68,6 @@ pub fn decode(bytes: [u8]) -> Partitions? {
   prove every original: Partitions {
     if bytes == encoding_of(original) { are_parts_of(descriptions, bits, original) }
   } by {
-    prove bytes.starts_with(descriptions_bytes(descriptions_of(original)))
-    prove input.rest == original.bits.bytes()
     bit_string.same_bytes_have_same_bits(original.bits, bits)
   }
 

@@ -114,7 +114,6 @@ pub fn Partitions.add(edit self, values: [Int]) {
   shape = shape_of(values)
   Encoding { form, bits } = smallest_encoding(shape)
   proof forms.choice_is_smallest(shape, values)
-  proof forms.run_is_smallest(form, values)
   if form is :run { return @add_run(values[0], values.size) }
 
   spec before = self
@@ -206,7 +205,7 @@ pub fn Partitions.truncate(edit self, number: Size, size: Size) {
   claim @size == size and @values == (old @values)[..size]
 
   spec before = self
-  proof parts_rise(self)
+  proof partitions_rise(self)
   if @headers.get(number) is some(header) { @bits.truncate(header.bits_at) }
   @headers.truncate(number)
 

@@ -88,8 +88,6 @@ proof fn word_counts_ones(bits: BitString, index: Int, bit: Int) {
 proof fn bit_is_in_its_byte(bits: BitString, index: Int, bit: Int) {
   require index >= 0, 0 <= bit < 8
   claim bits.has(8 * index + bit) == has_bit(bits.byte_at(index), bit)
-
-  if index < 8 * bits.words.size { byte_has_its_bit(bits.words[index / 8], index % 8, bit) }
 }
 
 pub proof fn same_bytes_have_same_bits(original: BitString, loaded: BitString) {
@@ -97,7 +95,6 @@ pub proof fn same_bytes_have_same_bits(original: BitString, loaded: BitString) {
   claim every at in 0..original.size { loaded.has(at) == original.has(at) } by {
     bit_is_in_its_byte(original, at / 8, at % 8)
     bit_is_in_its_byte(loaded, at / 8, at % 8)
-    prove loaded.byte_at(at / 8) == original.bytes()[at / 8]
   }
 }
 
@@ -106,13 +103,6 @@ pub proof fn same_bits_have_same_bytes(a: BitString, b: BitString) {
   claim a.bytes() == b.bytes()
 
   prove every index in 0..(a.size + 7) / 8 { a.byte_at(index) == b.byte_at(index) } by {
-    prove every bit in 0..8 {
-      has_bit(a.byte_at(index), bit) == has_bit(b.byte_at(index), bit)
-    } by {
-      bit_is_in_its_byte(a, index, bit)
-      bit_is_in_its_byte(b, index, bit)
-    }
-
     same_bits_make_same_byte(a.byte_at(index), b.byte_at(index))
   }
 }

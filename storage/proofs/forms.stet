@@ -67,6 +67,4 @@ pub proof fn only_one_is_chosen(a: Form, b: Form, values: [Int]) {
 pub proof fn run_is_smallest(form: Form, values: [Int]) {
   require values.size > 0, is_rising(values), is_smallest(form, values)
   claim (form is :run) == holds_exactly(:run, values)
-
-  prove if holds_exactly(:run, values) { bits_for(form, values) <= bits_for(:run, values) }
 }

@@ -221,7 +221,7 @@ spec fn first_partitions(opened: [Partition], number: Int, size: Size) -> [Parti
   opened[..number - 1] + [Partition { ..last, count, values: last.values.first_items(count) }]
 }
 
-proof fn parts_rise(partitions: Partitions) {
+proof fn partitions_rise(partitions: Partitions) {
   spec opened = partitions.opened
   claim every partition in opened {
     partition.has_sizes() and partition.lows_at <= partition.end_at <= partitions.bits.size
@@ -231,12 +231,6 @@ proof fn parts_rise(partitions: Partitions) {
     every i in 0..j {
       opened[i].start + opened[i].count <= opened[j].start and opened[i].end_at <= opened[j].lows_at
     }
-  }
-
-  prove every partition in opened {
-    partition.has_sizes() and partition.lows_at <= partition.end_at <= partitions.bits.size
-  } by {
-    has_sizes(partition, partitions.bits)
   }
 }
 

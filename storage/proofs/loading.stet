@@ -36,7 +36,6 @@ proof fn marks_are_there(partition: Partition, bits: BitString) {
     partition.lows_at + partition.count * low_width_of(partition.form),
   )
 
-  has_sizes(partition, bits)
   mark_of_rank(partition, bits, 0)
 }
 
@@ -45,8 +44,6 @@ proof fn first_ones_are_marks(partition: Partition, bits: BitString, ones: [Int]
   require ones.size == partition.count, bits.are_first_ones(ones, partition.marks_at)
   claim partition.has_marks(ones)
 
-  has_sizes(partition, bits)
-  has_a_one_for_each_value(partition, bits)
   prove every rank, at in ones { at == partition.marks_at + partition.position(rank) } by {
     only_mark_of_rank(partition, bits, rank, at)
   }
@@ -64,7 +61,6 @@ proof fn mark_gives_offset(partition: Partition, bits: BitString, rank: Int, hig
   claim partition.values.get(rank) == partition.first + offset
 
   has_sizes(partition, bits)
-  position_gives_offset(partition, bits, rank)
   low_bits_are_stored(partition, bits, rank)
   halves_join(offset, width)
 }
@@ -92,8 +88,9 @@ pub proof fn values_decide_layout(copied: Partitions, original: Partitions, coun
     has_sizes(b, original.bits)
     forms.run_is_smallest(a.form, a.values)
     forms.run_is_smallest(b.form, b.values)
+
+    // Two forms can be equally small, but the tie always goes the same way.
     if a.form is not :run { forms.only_one_is_chosen(a.form, b.form, a.values) }
-    prove a.is_like(b)
   }
 }
 
@@ -127,7 +124,6 @@ proof fn values_decide_bits(copied: Partitions, original: Partitions, count: Int
   if count > 0 {
     values_decide_bits(copied, original, count - 1)
     (a, b) = (copied.opened[count - 1], original.opened[count - 1])
-    has_sizes(a, copied.bits)
     if a.form is not :run {
       values_decide_low_bits(a, copied.bits, b, original.bits, a.count)
       prove every at in a.marks_at..a.end_at { copied.bits.has(at) == original.bits.has(at) } by {

@@ -79,12 +79,7 @@ proof fn byte_is_added(word: u64, k: Int, byte: u8) {
 
 proof fn load_has_its_bytes(bytes: [u8], at: Int, k: Int) {
   require 0 <= at <= bytes.size - 8, 0 <= k < 8
-  claim byte_of(bytes.load_le64(at), k) == bytes[at + k] by { cases k }
-}
-
-proof fn byte_has_its_bit(word: u64, k: Int, bit: Int) {
-  require 0 <= k < 8, 0 <= bit < 8
-  claim has_bit(word, 8 * k + bit) == has_bit(byte_of(word, k), bit) by bits
+  claim byte_of(bytes.load_le64(at), k) == bytes[at + k]
 }
 
 proof fn same_bits_make_same_byte(a: u8, b: u8) {
