@@ -28,6 +28,17 @@ fn first_from(values: [Int], target: Int) -> Int? {
   (cursor.skip_to(target) else sequence.successor(target))?.value
 }
 
-fn main() { Console.print("{read_back([1, 5], 1) else 0} {first_from([1, 5], 2) else 0}") }
+fn appended(bytes: [u8], value: Int) -> Sequence {
+  claim if succeeds { result.values() == Sequence.load(bytes).values() + [value] }
+
+  var builder = Sequence.load(bytes).into_builder()
+  builder.push(value)
+  builder.finish()
+}
+
+fn main() {
+  Console.print("{read_back([1, 5], 1) else 0} {first_from([1, 5], 2) else 0}")
+  Console.print("{appended(Sequence.of([1, 5]).save(), 9).size()}")
+}
 STET
 stet prove --thorough

@@ -2,7 +2,7 @@
 
 import crc
 import leb128
-import rising { Entry, Sequence }
+import rising { Decrease, Entry, Sequence }
 import sim
 import /storage/frame
 import ./samples { Stretch, Texture, values_of }
@@ -124,6 +124,14 @@ test "2^56 values load without being walked through, and one more is damage" {
   expect Sequence.load(forged([(run, most - 1, 0), (bitmap, 2, most)], "101")) fails :damaged
   expect Sequence.load(forged([(run, most, 0), (run, 1, 2 * most)])) fails :damaged
   expect Sequence.load(forged([(run, most + 1, 0)])) fails :damaged
+}
+
+test "a run can be carried on to 2^56 values without being walked through" {
+  most = 1 << 56
+  var builder = Sequence.load(forged([(run, most - 1, 0)])).into_builder()
+  expect builder.push(0) fails Decrease { position, .. } and position == most - 1
+  builder.push(most - 1)
+  expect builder.finish().into_builder().finish().save() == forged([(run, most, 0)])
 }
 
 test "a form that isn't the smallest is damage" {
