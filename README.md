@@ -42,6 +42,46 @@ demo/main.stet is a longer program, which indexes a log and intersects two lists
 | `skip_to_index(index)` | Moves to an index, unless it's already there or beyond, and returns the Entry that it's then on. |
 | `peek()`, `index`, `is_done()` | Say where it is. A skip that finds nothing leaves it past the end, where it stays. |
 
+## Saving, loading and carrying on
+A sequence is saved as bytes, which you store, so the package needs no permissions. This program
+does, and `stet check` says what to add to its package.stet.
+
+```stet
+import io
+import local/rising { Sequence }
+
+fn main() {
+  io.save("offsets.bin", Sequence.of([0, 40, 40, 95, 4096]).save())
+
+  // Later, when the log has grown. The load fails if the file is cut short or damaged.
+  var builder = Sequence.load(io.read("offsets.bin")).into_builder()
+  builder.push(5000)  // This would fail below 4096.
+  offsets = builder.finish()
+  io.save("offsets.bin", offsets.save())
+  Console.print("{offsets.size()} values")  // 6 values
+}
+```
+
+| Call | What it does |
+|-|-|
+| `save()` | Returns the bytes, which are the same on any machine. FORMAT.md describes them, and every later release will load them. |
+| `Sequence.load(bytes)` | Loads bytes that hold exactly one sequence. |
+| `Sequence.load_at(bytes, offset)` | Loads the sequence that starts at an offset, and returns `Loaded { sequence, end }`. If you keep sequences end to end, the next one starts at `end`. |
+| `into_builder()` | Returns a builder that acts as if it had been given all the values. It uses the sequence up, or a copy if you use the sequence again. |
+
+| A load fails with a `LoadError` | When |
+|-|-|
+| `:bad_offset(offset)` | The offset is negative or beyond the end of the bytes. |
+| `:not_a_sequence` | The bytes don't start as a saved sequence does. |
+| `:unknown_version(version)` | This release doesn't know their format version. |
+| `:cut_short` | They end too soon, or there are none. |
+| `:damaged` | A checksum is wrong, or they describe something that `save` would never write. |
+| `:left_over(count)` | `load` found more bytes after the sequence. |
+
+The checksums only catch accidents. Forged bytes may load, and then they're a sound sequence of the
+forger's values. That can be a run of 2^56, so look at `size()` before you list or add to one that you
+don't trust.
+
 ## Size and speed
 The values are cut into partitions where their density changes. Each partition has a 32-byte header,
 and takes the smallest of three forms:
@@ -58,13 +98,22 @@ headers, and the rest are nanoseconds for each value or call. `get` and `success
 places, and each `skip_to` goes about 20 values ahead. A plain list takes 64 bits a value, and about
 135 ns for a binary search.
 
-| Gaps | Bits | Build | `get` | `successor` | `next` | `skip_to` |
-|-|-:|-:|-:|-:|-:|-:|
-| All 1 | 0.0 | 8 | 5 | 6 | 1.6 | 4 |
-| 1 to 3 | 2.3 | 13 | 75 | 60 | 2.9 | 16 |
-| 0 to 2,000 | 12.3 | 13 | 100 | 135 | 5.7 | 56 |
-| Dense clusters, far apart | 3.1 | 13 | 90 | 70 | 3.0 | 17 |
-| Of every scale up to 2^23 | 20.6 | 55 | 110 | 265 | 5.7 | 78 |
+| Gaps | Bits | Build | `get` | `successor` | `next` | `skip_to` | `save` | `load` |
+|-|-:|-:|-:|-:|-:|-:|-:|-:|
+| All 1 | 0.0 | 8 | 5 | 6 | 1.6 | 4 | 0.0 | 0.0 |
+| 1 to 3 | 2.3 | 13 | 75 | 60 | 2.9 | 16 | 0.1 | 9 |
+| 0 to 2,000 | 12.3 | 13 | 100 | 135 | 5.7 | 56 | 0.8 | 11 |
+| Dense clusters, far apart | 3.1 | 13 | 90 | 70 | 3.0 | 17 | 0.15 | 10 |
+| Of every scale up to 2^23 | 20.6 | 55 | 110 | 265 | 5.7 | 78 | 1.5 | 12 |
+
+Saved bytes are never more than `size_in_bytes()`, and up to three values between 0 and a million take
+at most 32. Saving copies the bits. Loading trusts none of them, so it unpacks each partition and packs
+it again. Neither walks through a run, which takes the same time however long it is. A list of three
+values saves in about 50 ns, and loads in about 240.
+
+Carrying on unpacks the last 11,264 values at most, so that they can be cut again with those that
+follow. That's what keeps a sequence small as it grows. With evenly spread values, carrying on and
+finishing take about 0.1 ms, plus 25 ns for each partition.
 
 ## What's proved
 These hold for every input, down to the bits that are written and read.
@@ -80,28 +129,48 @@ These hold for every input, down to the bits that are written and read.
 - `layout` puts each value in exactly one partition, and gives the bits that each really takes. No
   other form that can hold a partition's values is smaller, with any number of low bits. That
   includes a long run that was joined from pieces.
+- Runs that touch are joined.
 - `size_in_bytes` is those bits, plus 32 to 40 bytes for each partition and at most 64 more.
 - A builder always has fewer than 16,384 values (128 KB) waiting to be encoded.
-- Every call ends, and none panics, unless a builder has been given more than 2^56 values. The proofs
-  don't cover running out of memory.
+- What's saved loads, with the same values and layout, and saving that gives the same bytes. `load_at`
+  finds its end whatever is around it, and `load` refuses it if any bytes follow.
+- The saved bytes are never more than `size_in_bytes`.
+- Every proper prefix of a saved sequence is refused as cut short, and one with any one byte changed is
+  refused. An offset is refused exactly when it's outside the bytes.
+- All of this holds for any sequence that loads, even from forged bytes. Its values never decrease.
+- `into_builder` gives a builder with exactly the sequence's values, so carrying on changes none of
+  them, and refusals count from the start of the whole sequence.
+- Every call ends, and none panics, unless a builder has been given more than 2^56 values, counting
+  those that it carried on from. No load panics. The proofs don't cover running out of memory.
 
 Your own claims can build on these, through `values()` on a Sequence, a Builder or a Cursor.
 slow/importer.sh does that from another project. The lemmas are in storage/proofs/.
 
 ## What's checked at run time
-Only that limit of 2^56 values, at which `push` or `finish` panics. A build keeps some other guards,
-which are proved never to fail. `stet add` reports that panic, and also 2 guards that it doesn't name
-and calls unproved. `stet prove` finds no guard in the package that's unproved.
+That limit of 2^56 values, at which `push` or `finish` panics. Each load also encodes what it has
+built, and refuses the bytes unless they're the same. That's how it finds a form that isn't the smallest.
+
+A build keeps some other guards, which are proved never to fail. `stet add` reports that panic, and also
+2 guards that it doesn't name and calls unproved. `stet prove` finds no guard in the package that's
+unproved.
 
 ## What's only tested
 - That dense and sparse stretches each stay small, which depends on where the cuts fall. The proofs
   would allow any cuts that are at most 1,024 values apart. The cuts come from a quick search and may
   not be the best. They're within 5% of the best on a sample of every pair of twelve densities, and
   within 10% on generated bursts of up to 1,025 values, with jumps of every scale between them.
-- That touching runs are joined, and which form wins a tie.
+- That a sequence stays small as it grows in small steps. It's within 5% of one that's built in one go
+  for each of twelve densities, and within 10% on generated bursts. That a continued run stays one run
+  depends on the cuts too.
+- Which form wins a tie.
+- That the bytes are as FORMAT.md says, on samples that another program worked out from that page, and
+  that three small values take at most 32.
+- Which reason a changed or forged byte is refused for, and how the reasons are worded.
+- That saving, loading and carrying on cost no more than in proportion to the bytes. Tests use a run of
+  2^56 values, and count what's allocated for forged counts.
 - What's really on the heap. Tests count the bytes that are allocated, and find that `size_in_bytes`
   is exact, that a builder holds at most 128 KB more than its sequence so far (not counting spare
   room), and that `finish` gives back the spare room.
 
 The tests also compare `get`, `successor` and cursors with a plain list, on generated values of many
-densities, at both ends of Int and on a stream of 20 million.
+densities, at both ends of Int and on a stream of 20 million that's saved, loaded and carried on.
