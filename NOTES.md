@@ -1,14 +1,16 @@
 # Notes
 
 ## Open questions
-- Should a builder that's full refuse a value, and not panic? A few forged bytes can describe a run of
-  2^56 values, which loads and reads as it should. Carrying on from it gives a builder that's full, so
-  one more value reaches the old panic. Rule 3 lets `push` refuse only a decrease, so the panic stays.
-  A caller who doesn't trust the bytes can look at `size()` first.
+- What should `skip_to_predecessor` do if the cursor has already passed the record that holds the
+  target? That happens when hits come out of order, or when you read on and the next hit is in the same
+  record. The ticket has it land on that record, but rule 4 says that a cursor never moves backward. So
+  the cursor stays where it is, and the skip still returns the record, so that no hit is lost. Reading
+  on then starts from the cursor's `index`, which is beyond the entry's. It could return none instead,
+  but that would look like a target that no record holds.
 
 ## Rules that must always hold
 1. I get back exactly the values that I put in, each at its own index, repeats included.
-2. A search gives me the first value at or above my target, and finds nothing only if there's none.
+2. `successor` gives me the first value at or above my target, and finds nothing only if there's none.
 3. Input that ever decreases is refused, and I'm told the position. No other input is refused.
 4. A cursor never moves backward, and a skip never passes the value that I asked for.
 5. Each partition uses the smallest form that can hold it exactly.
@@ -18,6 +20,10 @@
    partitions have their smallest forms, and whose reads, searches and cursors are right.
 9. Growing a sequence in many small steps doesn't make it large.
 10. What's saved now loads in every later release.
+11. `predecessor` gives me the last value at or below my target, at its last index, and finds nothing
+    only if there's none.
+12. Whenever `skip_to_predecessor` gives me an entry, it's the one that `predecessor` gives for that
+    target.
 
 ## Other rules
 - Positions and indexes count from 0.
@@ -28,7 +34,7 @@
 - "Smallest" counts a partition's bits, since every form has the same header. A bitmap wins a tie
   with Elias-Fano, and a partition of one value is a run.
 - A sequence holds at most 2^56 values. A builder that's given more panics, in a later `push` or in
-  `finish`.
+  `finish`. That includes one that carries on from forged bytes.
 - Only the very bytes that saving would write are loaded. So bytes are also damaged if they break a tie
   between forms the other way, keep two touching runs apart, or pad a number or the bits.
 - A load gives the first reason that it finds: the offset, not a sequence, the version, a damaged
