@@ -261,6 +261,25 @@ inline fn BitString.next_bit(self, start: Size, flip: u64) -> Size {
   at + word.trailing_zeros()
 }
 
+// Returns the position of the last one before `end`.
+pub inline fn BitString.previous_one(self, end: Size) -> Size {
+  proved require end <= @size and @ones_before(end) > 0
+  claim result < end and @has(result)
+  claim @ones_before(result) == @ones_before(end) - 1
+  claim never panics
+  claim terminates
+
+  var index = end / 64, word = lowest_bits(@words[end / 64], u8(end % 64))
+  while word == 0 {
+    decreases index
+
+    index -= 1
+    word = @words[index]
+  }
+
+  64 * index + word.bit_width() - 1
+}
+
 // Whether these are the positions of the first ones from `start` on.
 pub spec fn BitString.are_first_ones(self, found: [Int], start: Int) -> Bool {
   every rank, at in found {

@@ -47,6 +47,23 @@ test "searches and counts agree with a list of Bools" (words: [u64; 3], start: u
   }
 }
 
+test "the previous one agrees with a plain search" (bytes: List<u8>) {
+  bits = BitString.from_bytes(bytes)
+  var last: Int? = none
+  for at in 0..bits.size {
+    if bits.field(at, 1) == 1 { last = at }
+    if last is some(one) { expect bits.previous_one(at + 1) == one }
+  }
+}
+
+test "the previous one is found across words of zeros" {
+  one = each(0, 1, 63, 64, 65)
+  var bits = BitString.new()
+  bits.add_zeros(320)
+  bits.set(one)
+  for end in one + 1..=320 { expect bits.previous_one(end) == one }
+}
+
 test "every one of a full word is found" {
   for skipped in 0..64 { expect find_one_in_word(u64.max_value(), skipped) == skipped }
 }
