@@ -127,12 +127,43 @@ pub fn Sequence.successor(self, target: Int) -> Entry? {
   Entry { index: next.start, value: next.first }
 }
 
+// Finds the last value at or below the target. If that value is repeated, this is its last index.
+pub fn Sequence.predecessor(self, target: Int) -> Entry? {
+  claim (result is none) == every value in @values() { value > target }
+  claim if result is some(found) {
+    @values().get(found.index) == found.value
+      and found.value <= target
+      and every i in found.index + 1..@size() { @values()[i] > target }
+  }
+
+  claim never panics
+
+  reached = @partitions_starting_up_to(target)
+  if reached == 0 { return none }
+
+  partition = @partitions.open(reached - 1)
+  spot = partition.seek_predecessor(@partitions.bits, first_spot, target)
+  Entry { index: partition.start + spot.rank, value: partition.value_at(@partitions.bits, spot) }
+}
+
 inline fn Sequence.partitions_starting_below(self, target: Int) -> Size {
   claim result <= @partitions.headers.size
   claim every number, header in @partitions.headers { (number < result) == (header.first < target) }
   claim never panics
 
   @by_first.count_below(target, @partitions.headers, header => header.first)
+}
+
+inline fn Sequence.partitions_starting_up_to(self, target: Int) -> Size {
+  claim result <= @partitions.headers.size
+  claim every number, header in @partitions.headers {
+    (number < result) == (header.first <= target)
+  }
+
+  claim never panics
+
+  if target == Int.max_value() { return @partitions.headers.size }
+  @partitions_starting_below(target + 1)
 }
 
 inline fn Sequence.partition_of_index(self, index: Size) -> Size {

@@ -459,6 +459,26 @@ pub inline fn Partition.spot_after(
   Spot { rank, position }
 }
 
+inline fn Partition.spot_before(self, bits: BitString, spot: Spot) -> Spot {
+  proved require @is_in(bits) and @has_spot(spot) and spot.rank > 0
+  claim result.rank == spot.rank - 1 and @has_spot(result)
+  claim never panics
+
+  rank = spot.rank - 1
+  if @form is :run { return Spot { rank, position: rank } }
+
+  Spot { rank, position: bits.previous_one(@marks_at + spot.position) - @marks_at }
+}
+
+inline fn Partition.last_spot(self, bits: ProofOnly<BitString>) -> Spot {
+  proved require @is_in(bits)
+  claim result.rank == @count - 1 and @has_spot(result)
+  claim never panics
+
+  rank = @count - 1
+  Spot { rank, position: if @form is :run { rank } else { @end_at - @marks_at - 1 } }
+}
+
 pub inline fn Partition.value_at(self, bits: BitString, spot: Spot) -> Int {
   proved require @is_in(bits) and @has_spot(spot)
   claim result == @values[spot.rank]
@@ -511,6 +531,19 @@ pub inline fn Partition.seek(self, bits: BitString, below: Spot, target: Int) ->
     :run => if offset < @count { Spot { rank: Int(offset), position: Int(offset) } } else { none }
     :bitmap => @seek_in_bitmap(bits, below, offset)
     :elias_fano(_) => @seek_in_elias_fano(bits, below, offset)
+  }
+}
+
+// Finds the last value at or below the target. The search starts from a spot that has such a value.
+pub inline fn Partition.seek_predecessor(self, bits: BitString, from: Spot, target: Int) -> Spot {
+  proved require @can_seek(bits, from, target + 1)
+  claim @has_spot(result) and @is_successor(result.rank + 1, target + 1)
+  claim never panics
+
+  if target < Int.max_value() and @seek(bits, from, target + 1) is some(above) {
+    @spot_before(bits, above)
+  } else {
+    @last_spot(proof_only(bits))
   }
 }
 

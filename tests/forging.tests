@@ -45,9 +45,10 @@ fn expect_refused_or_sound(bytes: [u8]) {
   var cursor = sequence.cursor()
   for index, value in values {
     expect sequence.get(index) == value
+    entry = Entry { index, value }
+    if values.get(index + 1) != value { expect sequence.predecessor(value) == entry }
     if index > 0 and values[index - 1] == value { continue }
 
-    entry = Entry { index, value }
     expect sequence.successor(value) == entry and cursor.skip_to(value) == entry
     if index > 0 { expect sequence.successor(values[index - 1] + 1) == entry }
   }
@@ -120,6 +121,7 @@ test "2^56 values load without being walked through, and one more is damage" {
   expect sequence.size() == most and sequence.save() == bytes
   expect sequence.get(most - 3) == most - 3 and sequence.get(most - 1) == most + 2
   expect sequence.successor(most - 2) == Entry { index: most - 2, value: most }
+  expect sequence.predecessor(most - 1) == Entry { index: most - 3, value: most - 3 }
 
   expect Sequence.load(forged([(run, most - 1, 0), (bitmap, 2, most)], "101")) fails :damaged
   expect Sequence.load(forged([(run, most, 0), (run, 1, 2 * most)])) fails :damaged
