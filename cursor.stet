@@ -111,6 +111,24 @@ pub fn Cursor.skip_to(edit self, target: Int) -> Entry? {
   @peek()
 }
 
+// Returns what `predecessor` finds for the target, and moves to it without passing it. If there's
+// nothing to find, or the cursor has already passed it, the cursor stays where it is.
+pub fn Cursor.skip_to_predecessor(edit self, target: Int) -> Entry? {
+  claim result == @sequence.predecessor(target)
+  claim @index == max(old @index, result?.index else 0)
+  claim if result is some(found) and found.index >= old @index { result == @peek() }
+  claim never panics
+
+  if @is_done() or @value > target { return @sequence.predecessor(target) }
+
+  if @sequence.partitions.headers.get(@number + 1) is some(next) and next.first <= target {
+    @enter_partition(@sequence.partitions_starting_up_to(target) - 1)
+  }
+
+  @jump_to(@partition.seek_predecessor(@sequence.partitions.bits, @spot, target))
+  @peek()
+}
+
 // Moves to an index, and returns the value there without passing it. A cursor that's already at or
 // beyond the index stays where it is. An index that's too large moves it past the end.
 pub fn Cursor.skip_to_index(edit self, index: Int) -> Entry? {

@@ -1,6 +1,7 @@
 import random
 import rising { Entry, Sequence }
 import ./samples { Stretch, every_texture, values_of }
+import ./searching { plain_predecessor }
 
 test "a cursor reads, skips and stays" {
   sequence = Sequence.of([3, 3, 8, 8, 8, 20])
@@ -31,6 +32,67 @@ test "a cursor that's past the end stays there" {
   expect cursor.is_done() and cursor.index == sequence.size()
 }
 
+const offsets: List<Int> = [0, 40, 40, 95, 4096]
+
+test "one cursor finds the record of each hit, and reads on from the last" {
+  sequence = Sequence.of(offsets)
+  var cursor = sequence.cursor()
+  expect cursor.skip_to_predecessor(10) == Entry { index: 0, value: 0 }
+  expect cursor.skip_to_predecessor(50) == Entry { index: 2, value: 40 }
+  expect cursor.skip_to_predecessor(60) == Entry { index: 2, value: 40 }
+  expect cursor.skip_to_predecessor(95) == Entry { index: 3, value: 95 }
+  expect cursor.next() == 95 and cursor.next() == 4096 and cursor.next() is none
+}
+
+test "a skip to a predecessor stays if there's none, and never goes past the last value" {
+  sequence = Sequence.of(offsets)
+  var cursor = sequence.cursor()
+  expect cursor.skip_to_predecessor(-1) is none and cursor.index == 0
+  expect cursor.skip_to_predecessor(each(5000, Int.max_value())) == Entry { index: 4, value: 4096 }
+  expect not cursor.is_done()
+  expect cursor.next() == 4096 and cursor.is_done()
+}
+
+test "an empty sequence has no predecessor to skip to" {
+  sequence = Sequence.of([])
+  var cursor = sequence.cursor()
+  expect cursor.skip_to_predecessor(0) is none and cursor.index == 0
+}
+
+test "a skip to a predecessor lands on its last copy, partitions away" {
+  sequence = Sequence.of([5] + List.filled(3000, 7) + [9])
+  var cursor = sequence.cursor()
+  expect cursor.skip_to_predecessor(7) == Entry { index: 3000, value: 7 } and cursor.index == 3000
+}
+
+test "a predecessor that the cursor has passed is returned, and doesn't take it back" {
+  sequence = Sequence.of(offsets)
+  var cursor = sequence.cursor()
+  _ = cursor.skip_to_predecessor(50)
+  expect cursor.next() == 40
+
+  // One hit is in the record that was just read, and the others are out of order.
+  expect cursor.skip_to_predecessor(60) == Entry { index: 2, value: 40 }
+  expect cursor.skip_to_predecessor(10) == Entry { index: 0, value: 0 }
+  expect cursor.skip_to_predecessor(-1) is none
+  expect cursor.next() == 95 and cursor.next() == 4096
+
+  expect cursor.skip_to_predecessor(5000) == Entry { index: 4, value: 4096 } and cursor.is_done()
+}
+
+test "one cursor finds the predecessors on both sides of every value" {
+  values = values_of(every_texture())
+  sequence = Sequence.of(values)
+  var cursor = sequence.cursor()
+  for index in 1..values.size {
+    if values[index - 1] == values[index] { continue }
+    for target in [values[index] - 1, values[index]] {
+      expected = plain_predecessor(values, target)
+      expect cursor.skip_to_predecessor(target) == expected and cursor.peek() == expected
+    }
+  }
+}
+
 test "a loop visits every value in order" {
   values = values_of(every_texture())
   sequence = Sequence.of(values)
@@ -50,7 +112,14 @@ test "cursors on one sequence move independently" {
 }
 
 // Most steps are relative to where the cursor is, so that they land near a value that it has.
-type Step = next | to_target(Int) | to_index(Int) | near_value(i16, i8) | by_count(i16)
+type Step =
+  | next
+  | to_target(Int)
+  | to_predecessor(Int)
+  | to_index(Int)
+  | near_value(i16, i8)
+  | near_predecessor(i16, i8)
+  | by_count(i16)
 
 // The model is an index into a plain list, which moves one value at a time.
 fn expect_steps_agree(values: [Int], steps: [Step]) {
@@ -61,6 +130,10 @@ fn expect_steps_agree(values: [Int], steps: [Step]) {
       :to_target(target) => {
         while at < values.size and values[at] < target { at += 1 }
         expect cursor.skip_to(target) == entry_at(values, at)
+      }
+      :to_predecessor(target) => {
+        while at + 1 < values.size and values[at + 1] <= target { at += 1 }
+        expect cursor.skip_to_predecessor(target) == plain_predecessor(values, target)
       }
       :to_index(index) => {
         while at < values.size and at < index { at += 1 }
@@ -79,10 +152,15 @@ fn expect_steps_agree(values: [Int], steps: [Step]) {
 
 fn made_absolute(step: Step, values: [Int], at: Int) -> Step {
   match step {
-    :near_value(ahead, miss) => :to_target((values.get(at + ahead) else 0).saturating_add(miss))
+    :near_value(ahead, miss) => :to_target(target_near(values, at + ahead, miss))
+    :near_predecessor(ahead, miss) => :to_predecessor(target_near(values, at + ahead, miss))
     :by_count(ahead) => :to_index(at + ahead)
     else => step
   }
+}
+
+fn target_near(values: [Int], index: Int, miss: Int) -> Int {
+  (values.get(index) else 0).saturating_add(miss)
 }
 
 fn entry_at(values: [Int], index: Int) -> Entry? { Entry { index, value: try values.get(index) } }
@@ -104,9 +182,10 @@ test "long walks with strides of every scale agree with a plain list" {
   var rng = random.new(stride)
   steps = List.filled_by(4 * values.size / stride, _ => {
     ahead = i16(rng.below(stride + 2) - 1)
-    match rng.below(4) {
+    match rng.below(6) {
       0 => Step.next
       1 => Step.by_count(ahead)
+      2 | 3 => Step.near_predecessor(ahead, i8(rng.below(3) - 1))
       else => Step.near_value(ahead, i8(rng.below(3) - 1))
     }
   })
