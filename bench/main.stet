@@ -9,7 +9,7 @@ const query_count = 1_000_000
 // How many values apart a cursor's targets are, on average.
 const skip_stride = 20
 
-type Pattern = run | dense | sparse | clusters | erratic
+type Pattern = run | dense | sparse | clusters | erratic | repeats
 
 fn next_gap(pattern: Pattern, edit rng: random.Rng) -> Int {
   match pattern {
@@ -18,6 +18,7 @@ fn next_gap(pattern: Pattern, edit rng: random.Rng) -> Int {
     :sparse => rng.below(2000)
     :clusters => if rng.below(200) == 0 { rng.below(1 << 24) } else { 1 + rng.below(2) }
     :erratic => rng.below(1 << rng.below(24))
+    :repeats => if rng.below(3000) == 0 { rng.below(2000) } else { 0 }
   }
 }
 
@@ -49,6 +50,8 @@ fn measure(pattern: Pattern, count: Int) -> List<F64> {
     timed(query_count, () => targets.sum(target => sequence.successor(target)?.index else 0))
   (plain, expected) =
     timed(query_count, () => targets.sum(target => values.partition_point(value => value < target)))
+  (predecessor, found_last) =
+    timed(query_count, () => targets.sum(target => sequence.predecessor(target)?.index else -1))
   (next, scanned) = timed(count, () => {
     var odd = 0
     for value in sequence.cursor() { odd += value & 1 }
@@ -58,6 +61,15 @@ fn measure(pattern: Pattern, count: Int) -> List<F64> {
   (skip, skipped) = timed(strides.size, () => {
     var cursor = sequence.cursor(), odd = 0
     for target in strides { odd += (cursor.skip_to(target)?.value else 0) & 1 }
+    odd
+  })
+
+  (skip_to_predecessor, skipped_last) = timed(strides.size, () => {
+    var cursor = sequence.cursor(), odd = 0
+    for target in strides {
+      odd += (cursor.skip_to_predecessor(target)?.value else 0) & 1
+    }
+
     odd
   })
 
@@ -73,7 +85,9 @@ fn measure(pattern: Pattern, count: Int) -> List<F64> {
       or got != indexes.sum(index => values[index] & 1)
       or found != expected
       or scanned != values.sum(value => value & 1)
-      or skipped != strides.sum(value => value & 1) {
+      or skipped != strides.sum(value => value & 1)
+      or found_last != targets.sum(target => values.partition_point(value => value <= target) - 1)
+      or skipped_last != skipped {
     panic("the sequence disagrees with the plain list")
   }
 
@@ -82,9 +96,11 @@ fn measure(pattern: Pattern, count: Int) -> List<F64> {
     build,
     get,
     search,
+    predecessor,
     plain,
     next,
     skip,
+    skip_to_predecessor,
     save,
     load,
   ]
@@ -96,7 +112,10 @@ fn main() -> u8 {
     Console.print(
       "Bits for each value, and nanoseconds for each call, with {n.with_commas()} values"
     )
-    headings = ["bits", "build", "get", "successor", "plain", "next", "skip_to", "save", "load"]
+    headings = [
+      "bits", "build", "get", "successor", "pred", "plain", "next", "skip_to", "skip_pred", "save",
+      "load",
+    ]
     Console.print(" ".repeat(10) + headings.map(heading => heading.pad_start(10)).join(""))
     for pattern in Pattern.all {
       cells = measure(pattern, n).map(number => number.to_fixed(2).pad_start(10))

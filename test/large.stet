@@ -64,15 +64,21 @@ fn main() {
   for index in 0..count { check(reader.next() == value_at(index), "next", index) }
   check(reader.is_done(), "the end", count)
 
-  var skipper = sequence.cursor()
+  var skipper = sequence.cursor(), finder = sequence.cursor()
   for index in 0..count by 101 {
     value = value_at(index)
-    var first = index
+    var first = index, last = index
     while first > 0 and value_at(first - 1) == value { first -= 1 }
+    while last + 1 < count and value_at(last + 1) == value { last += 1 }
 
     check(sequence.get(index) == value, "get", index)
     check(sequence.successor(value) == Entry { index: first, value }, "successor", index)
     check(skipper.skip_to(value) == Entry { index: first, value }, "skip_to", index)
+
+    record = Entry { index: last, value }
+    check(sequence.predecessor(value) == record, "predecessor", index)
+    check(finder.skip_to_predecessor(value) == record, "skip_to_predecessor", index)
+    check(finder.index == last, "the cursor's index", index)
   }
 
   Console.print("{count} values in {sequence.size_in_bytes()} bytes")
