@@ -467,7 +467,10 @@ inline fn Partition.spot_before(self, bits: BitString, spot: Spot) -> Spot {
   rank = spot.rank - 1
   if @form is :run { return Spot { rank, position: rank } }
 
-  Spot { rank, position: bits.previous_one(@marks_at + spot.position) - @marks_at }
+  proof mark_of_rank(self, bits, spot.rank)
+  at = bits.previous_one(@marks_at + spot.position)
+  proof only_mark_of_rank(self, bits, rank, at)
+  Spot { rank, position: at - @marks_at }
 }
 
 inline fn Partition.last_spot(self, bits: ProofOnly<BitString>) -> Spot {
