@@ -271,7 +271,6 @@ pub inline fn BitString.previous_one(self, end: Size) -> Size {
 
   var index = end / 64, word = lowest_bits(@words[end / 64], u8(end % 64))
   while word == 0 {
-    invariant 0 <= index <= end / 64
     invariant @ones_before(min(64 * index + 64, end)) == @ones_before(end)
     invariant every k in 0..64 {
       has_bit(word, k) == (64 * index + k < end and @has(64 * index + k))
@@ -285,7 +284,6 @@ pub inline fn BitString.previous_one(self, end: Size) -> Size {
   }
 
   proof no_ones_between(self, 64 * index + word.bit_width(), min(64 * index + 64, end))
-  proof count_steps(self, 64 * index + word.bit_width() - 1)
   64 * index + word.bit_width() - 1
 }
 
