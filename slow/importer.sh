@@ -28,6 +28,18 @@ fn first_from(values: [Int], target: Int) -> Int? {
   (cursor.skip_to(target) else sequence.successor(target))?.value
 }
 
+fn record_start(offsets: [Int], earlier_hit: Int, hit: Int) -> Int? {
+  claim if succeeds { result == Sequence.of(offsets).predecessor(hit)?.value }
+  claim if succeeds and result is some(start) {
+    start <= hit and every offset in offsets { offset <= start or offset > hit }
+  }
+
+  sequence = Sequence.of(offsets)
+  var cursor = sequence.cursor()
+  _ = cursor.skip_to_predecessor(earlier_hit)
+  cursor.skip_to_predecessor(hit)?.value
+}
+
 fn appended(bytes: [u8], value: Int) -> Sequence {
   claim if succeeds { result.values() == Sequence.load(bytes).values() + [value] }
 
@@ -38,6 +50,7 @@ fn appended(bytes: [u8], value: Int) -> Sequence {
 
 fn main() {
   Console.print("{read_back([1, 5], 1) else 0} {first_from([1, 5], 2) else 0}")
+  Console.print("{record_start([1, 5], 9, 2) else 0}")
   Console.print("{appended(Sequence.of([1, 5]).save(), 9).size()}")
 }
 STET
