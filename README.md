@@ -1,7 +1,8 @@
 # rising
 Stores integers that only go up, such as file offsets or the numbers of matching records, in a few
-bits each. You can read one by its index, find the first at or above a target, or skip through them
-with a cursor, all without unpacking the rest. Any Int can be stored, and repeats keep their indexes.
+bits each. You can read one by its index, find the nearest on either side of a target, or skip through
+them with a cursor, all without unpacking the rest. Any Int can be stored, and repeats keep their
+indexes.
 
 Add it to your project with `stet add DIR local/rising`, where DIR is this folder.
 
@@ -32,6 +33,7 @@ demo/main.stet is a longer program, which indexes a log and intersects two lists
 | `size()`, `is_empty()` | Count the values. |
 | `get(index)` | Returns a value, or none if the index is out of range. |
 | `successor(target)` | Returns the first value at or above the target as an `Entry { index, value }`, or none. |
+| `predecessor(target)` | Returns the last value at or below the target as an Entry, or none. If that value is repeated, this is its last index. |
 | `size_in_bytes()`, `layout()` | Say how much memory it takes, and which form each partition has. |
 | `cursor()` | Returns a cursor that stands on the first value. It borrows the sequence, and any number can be open at once. |
 
@@ -39,8 +41,33 @@ demo/main.stet is a longer program, which indexes a log and intersects two lists
 |-|-|
 | `next()` | Returns the value that it stands on, and moves past it. To visit them all, write `for value in sequence.cursor()`. |
 | `skip_to(target)` | Moves to the first value from here on that's at or above the target, and returns that Entry without passing it. |
+| `skip_to_predecessor(target)` | Returns what `predecessor` does, and moves to that Entry without passing it. If there's none, or the cursor has already passed it, the cursor stays where it is. |
 | `skip_to_index(index)` | Moves to an index, unless it's already there or beyond, and returns the Entry that it's then on. |
-| `peek()`, `index`, `is_done()` | Say where it is. A skip that finds nothing leaves it past the end, where it stays. |
+| `peek()`, `index`, `is_done()` | Say where it is. A `skip_to` or `skip_to_index` that finds nothing leaves it past the end, where it stays. |
+
+## Finding the record that holds a byte
+If the values are where records start, a byte is in its predecessor's record. A repeated offset means
+that the earlier records are empty, so you get the last of them.
+
+```stet
+import local/rising { Sequence }
+
+fn main() {
+  offsets = Sequence.of([0, 40, 40, 95, 4096])
+  if offsets.predecessor(94) is some(record) { Console.print("{record.value} at {record.index}") }  // 40 at 2
+
+  var cursor = offsets.cursor()
+  for hit in [10, 50, 60, 95] {
+    if cursor.skip_to_predecessor(hit) is some(record) { Console.print("{record.index}") }  // 0, 2, 2, 3
+  }
+
+  while cursor.next() is some(offset) { Console.print("{offset}") }  // 95, and then 4096
+}
+```
+
+A cursor never goes back. If it has already passed a hit's record, because the hits are out of order or
+you've read on, the skip still returns that record, in the time of a `predecessor`. The cursor's `index`
+is then beyond the record's, and reading on starts from the cursor. Use `get` to read from the record.
 
 ## Saving, loading and carrying on
 A sequence is saved as bytes, which you store, so the package needs no permissions. This program
@@ -94,17 +121,18 @@ The last two hold up to 1,024 values, so a read scans only a few words once its 
 Building can briefly take twice the memory of the finished sequence.
 
 These are from bench/main.stet, with 10 million values on one core of a Xeon server. The bits include
-headers, and the rest are nanoseconds for each value or call. `get` and `successor` are at random
-places, and each `skip_to` goes about 20 values ahead. A plain list takes 64 bits a value, and about
-135 ns for a binary search.
+headers, and the rest are nanoseconds for each value or call. `get` and the searches are at random
+places, and each skip's target is about 20 values after the last. A plain list takes 64 bits a value,
+and about 110 ns for a binary search.
 
-| Gaps | Bits | Build | `get` | `successor` | `next` | `skip_to` | `save` | `load` |
-|-|-:|-:|-:|-:|-:|-:|-:|-:|
-| All 1 | 0.0 | 8 | 5 | 6 | 1.6 | 4 | 0.0 | 0.0 |
-| 1 to 3 | 2.3 | 13 | 75 | 60 | 2.9 | 16 | 0.1 | 9 |
-| 0 to 2,000 | 12.3 | 13 | 100 | 135 | 5.7 | 56 | 0.8 | 11 |
-| Dense clusters, far apart | 3.1 | 13 | 90 | 70 | 3.0 | 17 | 0.15 | 10 |
-| Of every scale up to 2^23 | 20.6 | 55 | 110 | 265 | 5.7 | 78 | 1.5 | 12 |
+| Gaps | Bits | Build | `get` | `successor` | `predecessor` | `next` | `skip_to` | `skip_to_predecessor` | `save` | `load` |
+|-|-:|-:|-:|-:|-:|-:|-:|-:|-:|-:|
+| All 1 | 0.0 | 7 | 5 | 5 | 7 | 1.5 | 3 | 4.5 | 0.0 | 0.0 |
+| 1 to 3 | 2.3 | 11 | 60 | 50 | 55 | 2.6 | 14 | 17 | 0.15 | 8 |
+| 0 to 2,000 | 12.3 | 12 | 85 | 115 | 150 | 5.3 | 51 | 55 | 0.8 | 10 |
+| Dense clusters, far apart | 3.1 | 12 | 80 | 65 | 80 | 2.7 | 16 | 19 | 0.15 | 9 |
+| Of every scale up to 2^23 | 20.6 | 51 | 95 | 190 | 230 | 5.3 | 76 | 77 | 1.6 | 12 |
+| About 3,000 copies of each value | 1.4 | 13 | 55 | 35 | 45 | 5.1 | 2 | 10 | 0.1 | 8 |
 
 Saved bytes are never more than `size_in_bytes()`, and up to three values between 0 and a million take
 at most 32. Saving copies the bits. Loading trusts none of them, so it unpacks each partition and packs
@@ -123,9 +151,13 @@ These hold for every input, down to the bits that are written and read.
   index, repeats included, and none at any other index.
 - `successor` finds the first value at or above the target, at its first index, and finds nothing
   only if there's none.
+- `predecessor` finds the last value at or below the target, at its last index, and finds nothing only
+  if there's none.
 - A cursor never moves backward. `next` and `peek` return the value at its index, `skip_to` stops on
   the first value from there on that's at or above the target, and `skip_to_index` goes to that index
   or the end, unless it's already beyond it.
+- `skip_to_predecessor` returns exactly what `predecessor` does, wherever the cursor is. It leaves the
+  cursor on that entry, unless there's none or the cursor was beyond it, and then it doesn't move.
 - `layout` puts each value in exactly one partition, and gives the bits that each really takes. No
   other form that can hold a partition's values is smaller, with any number of low bits. That
   includes a long run that was joined from pieces.
@@ -151,7 +183,7 @@ That limit of 2^56 values, at which `push` or `finish` panics. Each load also en
 built, and refuses the bytes unless they're the same. That's how it finds a form that isn't the smallest.
 
 A build keeps some other guards, which are proved never to fail. `stet add` reports that panic, and also
-2 guards that it doesn't name and calls unproved. `stet prove` finds no guard in the package that's
+3 guards that it doesn't name and calls unproved. `stet prove` finds no guard in the package that's
 unproved.
 
 ## What's only tested
@@ -172,5 +204,5 @@ unproved.
   is exact, that a builder holds at most 128 KB more than its sequence so far (not counting spare
   room), and that `finish` gives back the spare room.
 
-The tests also compare `get`, `successor` and cursors with a plain list, on generated values of many
+The tests also compare `get`, both searches and cursors with a plain list, on generated values of many
 densities, at both ends of Int and on a stream of 20 million that's saved, loaded and carried on.
