@@ -153,34 +153,36 @@ These hold for every input, down to the bits that are written and read.
   only if there's none.
 - `predecessor` finds the last value at or below the target, at its last index, and finds nothing only
   if there's none.
-- A cursor never moves backward. `next` and `peek` return the value at its index, `skip_to` stops on
-  the first value from there on that's at or above the target, and `skip_to_index` goes to that index
-  or the end, unless it's already beyond it.
-- `skip_to_predecessor` returns exactly what `predecessor` does, wherever the cursor is. It leaves the
-  cursor on that entry, unless there's none or the cursor was beyond it, and then it doesn't move.
-- `layout` puts each value in exactly one partition, and gives the bits that each really takes. No
-  other form that can hold a partition's values is smaller, with any number of low bits. That
-  includes a long run that was joined from pieces.
-- Runs that touch are joined.
-- `size_in_bytes` is those bits, plus 32 to 40 bytes for each partition and at most 64 more.
+- A cursor never moves backward. `peek` and `next` return the value that it stands on, and `next` then
+  moves on by one.
+- `skip_to` stops on the first value from the cursor on that's at or above the target. `skip_to_index`
+  stops on that index, unless the cursor has passed it. With no such value, both go past the end.
+- `skip_to_predecessor` returns exactly what `predecessor` does, wherever the cursor is, and moves to
+  that entry. If there's none, or the cursor has passed it, the cursor doesn't move.
+- Each value is in exactly one partition, and `layout` gives the bits that each partition takes.
+- Each partition has the smallest form that can hold its values, and runs that touch are one partition.
+  That doesn't make the whole sequence small, which is only tested.
+- `size_in_bytes` reports the partitions' bits, plus 32 to 40 bytes for each and at most 64 more.
 - A builder always has fewer than 16,384 values (128 KB) waiting to be encoded.
 - What's saved loads, with the same values and layout, and saving that gives the same bytes. `load_at`
   finds its end whatever is around it, and `load` refuses it if any bytes follow.
 - The saved bytes are never more than `size_in_bytes`.
-- Every proper prefix of a saved sequence is refused as cut short, and one with any one byte changed is
-  refused. An offset is refused exactly when it's outside the bytes.
-- All of this holds for any sequence that loads, even from forged bytes. Its values never decrease.
+- Saved bytes that have lost any of their end are refused as cut short. They're also refused if any one
+  byte is changed.
+- `load_at` fails with `:bad_offset` exactly when the offset is negative or beyond the end of the bytes.
+- Any sequence that loads, even from forged bytes, has values that never decrease, and keeps every rule
+  in this list.
 - `into_builder` gives a builder with exactly the sequence's values, so carrying on changes none of
   them, and refusals count from the start of the whole sequence.
 - Every call ends, and none panics, unless a builder has been given more than 2^56 values, counting
   those that it carried on from. No load panics. The proofs don't cover running out of memory.
 
 Your own claims can build on these, through `values()` on a Sequence, a Builder or a Cursor.
-slow/importer.sh does that from another project. The lemmas are in storage/proofs/.
+slow/importer.sh does that from another project. The lemmas that you can call are in saving.stet.
 
 ## What's checked at run time
-That limit of 2^56 values, at which `push` or `finish` panics. Each load also encodes what it has
-built, and refuses the bytes unless they're the same. That's how it finds a form that isn't the smallest.
+`push` or `finish` panics if a builder has more than 2^56 values. Each load encodes what it has built,
+and refuses the bytes unless they're the same. That's how it finds a form that isn't the smallest.
 
 A build keeps some other guards, which are proved never to fail. `stet add` reports that panic, and also
 3 guards that it doesn't name and calls unproved. `stet prove` finds no guard in the package that's
@@ -190,7 +192,8 @@ unproved.
 - That dense and sparse stretches each stay small, which depends on where the cuts fall. The proofs
   would allow any cuts that are at most 1,024 values apart. The cuts come from a quick search and may
   not be the best. They're within 5% of the best on a sample of every pair of twelve densities, and
-  within 10% on generated bursts of up to 1,025 values, with jumps of every scale between them.
+  within 10% on generated bursts of up to 1,025 values, with jumps of every scale between them. Gaps
+  that widen gradually aren't among those tests, and have taken 50% more than the best.
 - That a sequence stays small as it grows in small steps. It's within 5% of one that's built in one go
   for each of twelve densities, and within 10% on generated bursts. That a continued run stays one run
   depends on the cuts too.
