@@ -52,3 +52,39 @@ it. The ticket for saving only asked for a cost in proportion to the saved bytes
   `skip_to`, which mostly has no need to move, took 2 to 9.
 - Peak memory in building up to 200 million values, which was about twice the result, as the README says.
 - The README's three programs, and claims about saving and loading, from a project that adds the package.
+
+## 2027-01-07, a second look, of acb6ffd
+I looked where the review above didn't, and found no new bug. The code hasn't changed since, so its
+bug and its two questions are still open.
+
+### For the owner to decide
+1. **Saving and loading each peak at about three times the sequence's size.** The 100 million values
+   0, 1000, 2000 and so on take 153 MB. The process peaks at 307 MB in building them, at 455 MB in
+   `save`, and at 460 MB in `load`, counting the 150 MB that it's given. The README only gives the
+   figure for building, so someone who plans memory by that could build a sequence and fail to save it.
+2. **Many builders at once can take far more than their sequences.** An index with a builder for each
+   search term has this shape. 5,000 open builders, each given 0 to 19,999, take 660 MB, and the
+   finished sequences take 0.4 MB. That's the README's 128 KB for each builder, which it keeps even
+   after its values are encoded. But "Building can briefly take twice the memory of the finished
+   sequence" leaves it out.
+
+### What I tried, and found right
+- Other builds of an importing program: plain, `--dev`, `--min`, `--no-avx512`, a release, JavaScript
+  and Wasm. Each saved, loaded and carried on 600 sequences, with 2.8 million values in all, starting
+  near both ends of Int, 2^31 and ±2^53. Reads, both searches and all three skips agreed with a plain
+  list, and the saved bytes had the same hash in all seven.
+- Growing 160 patterns by 1, 7, 1,024 and 16,384 values at a time, with runs and periods on both sides
+  of 1,024. The values were right, the result was at most 2.4% larger than in one go, and every run of
+  more than 1,024 stayed a run. Fifty more rounds that added nothing never made one larger.
+- A search for the worst cuts, by hill climbing through 60,000 repeating patterns of two to five
+  stretches whose density changes at once. The worst was 8% above the best possible cuts.
+- Up to a million small sequences kept end to end, and read back by `load_at`. Each load's time follows
+  its own size, and not what comes after it. A sequence that's cut off at one of five places, with
+  another appended after it, was always refused.
+- 32 jobs on several threads, each searching one shared sequence and carrying on from a copy of it.
+- Times on eleven patterns of 10 million values, most of them chosen to be awkward. One far outlier
+  slows the searches from about 110 ns to 200. The slowest search took 280 ns, and the slowest build
+  140 ns a value.
+- Easy mistakes with a cursor. The compiler refuses `cursor.get(index)`, which would count from the
+  cursor, and a `for` over a cursor that's used again, which wouldn't move it.
+- The answers that demo/main.stet prints, against Python.
