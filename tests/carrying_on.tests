@@ -75,6 +75,41 @@ test "carrying on unpacks only the end of a sequence" {
   }) < if gap == 1 { 20_000 } else { 270_000 }
 }
 
+// Returns the bytes that are allocated in adding the last values, one in each round. Whatever is
+// copied has to be allocated, so this follows the time, and is the same on any machine.
+fn cost_of_rounds(values: [Int], rounds: Int) -> Int {
+  var sequence = Sequence.of(values[..values.size - rounds])
+  sim.bytes_allocated(() => {
+    for value in values.last_items(rounds) {
+      sequence = carried_on(replace(edit sequence, Sequence.of([])), [value])
+    }
+  })
+}
+
+type GapWidth = Int where 0 <= it <= 44
+
+test "a round pays for the earlier partitions, and not for their bytes" (
+  width: GapWidth,
+  texture: Texture,
+  seed: Int,
+) {
+  // These fill whole batches, so that they don't change how many values are cut again.
+  var rng = random.new(seed), last = 0
+  earlier = List.filled_by(1 << 17, _ => {
+    last += rng.below(2 << width)
+    last
+  })
+
+  later = values_of(List.filled(6, Stretch { texture, length: 1400 }), seed)
+    .map(value => last + 1000 + value)
+  rounds = 20
+  whole = Sequence.of(earlier + later)
+
+  // The first round may have to move everything, to make room for those that follow.
+  allowed = rounds * 200 * whole.layout().size + 4 * whole.size_in_bytes()
+  expect cost_of_rounds(earlier + later, rounds) <= 2 * cost_of_rounds(later, rounds) + allowed
+}
+
 // Loads, carries on, finishes and saves, with `step` more values each time.
 fn grown(values: [Int], step: Int) -> Sequence {
   var bytes = Sequence.of([]).save()
