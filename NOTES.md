@@ -24,6 +24,8 @@
     only if there's none.
 12. Whenever `skip_to_predecessor` gives me an entry, it's the one that `predecessor` gives for that
     target.
+13. The size that a sequence reports is what it really keeps, spare room included.
+14. On average, a round of carrying on doesn't cost more because the earlier values take more bytes.
 
 ## Other rules
 - Positions and indexes count from 0.
@@ -39,6 +41,8 @@
   between forms the other way, keep two touching runs apart, or pad a number or the bits.
 - A load gives the first reason that it finds: the offset, not a sequence, the version, a damaged
   size, cut short, other damage, and then bytes left over.
+- Carrying on may leave spare room even if no value is added. Loading what was saved gives the same
+  sequence without it, so the two can report different sizes.
 - Carrying on may cut the last few thousand values into other partitions, even if none is added. A run
   of more than 1,024 values stays a run. A shorter one may be merged with its neighbors where that's
   smaller, as it would be in one go.

@@ -141,7 +141,12 @@ values saves in about 50 ns, and loads in about 240.
 
 Carrying on unpacks the last 11,264 values at most, so that they can be cut again with those that
 follow. That's what keeps a sequence small as it grows. With evenly spread values, carrying on and
-finishing take about 0.1 ms, plus 25 ns for each partition.
+finishing take about 0.1 ms, plus 25 ns for each partition, however many bytes the earlier values take.
+
+That's an average over many rounds. A sequence that's been carried on keeps up to 1% of spare room,
+which `size_in_bytes()` counts and `save` leaves out. The first round after a build or a load copies
+the whole sequence to make that room, and so does each round that fills it. That comes once in every
+0.8% of growth, and averages about 100 ns for each new byte.
 
 ## What's proved
 These hold for every input, down to the bits that are written and read.
@@ -162,11 +167,13 @@ These hold for every input, down to the bits that are written and read.
 - Each value is in exactly one partition, and `layout` gives the bits that each partition takes.
 - Each partition has the smallest form that can hold its values, and runs that touch are one partition.
   That doesn't make the whole sequence small, which is only tested.
-- `size_in_bytes` reports the partitions' bits, plus 32 to 40 bytes for each and at most 64 more.
+- `size_in_bytes` reports the partitions' bits, plus 32 to 40 bytes for each and at most 64 more,
+  plus the spare room. That's at most 1% of the bits, and there's none unless the sequence came from
+  carrying on.
 - A builder always has fewer than 16,384 values (128 KB) waiting to be encoded.
 - What's saved loads, with the same values and layout, and saving that gives the same bytes. `load_at`
   finds its end whatever is around it, and `load` refuses it if any bytes follow.
-- The saved bytes are never more than `size_in_bytes`.
+- The saved bytes are never more than `size_in_bytes`, even without its spare room.
 - Saved bytes that have lost any of their end are refused as cut short. They're also refused if any one
   byte is changed.
 - `load_at` fails with `:bad_offset` exactly when the offset is negative or beyond the end of the bytes.
@@ -177,8 +184,9 @@ These hold for every input, down to the bits that are written and read.
 - Every call ends, and none panics, unless a builder has been given more than 2^56 values, counting
   those that it carried on from. No load panics. The proofs don't cover running out of memory.
 
-Your own claims can build on these, through `values()` on a Sequence, a Builder or a Cursor.
-slow/importer.sh does that from another project. The lemmas that you can call are in saving.stet.
+Your own claims can build on these, through `values()` on a Sequence, a Builder or a Cursor, and
+`spare_bytes()` on a Sequence. slow/importer.sh does that from another project. The lemmas that you can
+call are in saving.stet.
 
 ## What's checked at run time
 `push` or `finish` panics if a builder has more than 2^56 values. Each load encodes what it has built,
@@ -203,9 +211,11 @@ unproved.
 - Which reason a changed or forged byte is refused for, and how the reasons are worded.
 - That saving, loading and carrying on cost no more than in proportion to the bytes. Tests use a run of
   2^56 values, and count what's allocated for forged counts.
+- That rounds of carrying on don't pay for the earlier values' bytes. One test counts what they
+  allocate, for gaps of every width, and another times them on 20 million values.
 - What's really on the heap. Tests count the bytes that are allocated, and find that `size_in_bytes`
   is exact, that a builder holds at most 128 KB more than its sequence so far (not counting spare
-  room), and that `finish` gives back the spare room.
+  room), and that `finish` gives back all the spare room that it doesn't report.
 
 The tests also compare `get`, both searches and cursors with a plain list, on generated values of many
 densities, at both ends of Int and on a stream of 20 million that's saved, loaded and carried on.

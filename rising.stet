@@ -26,9 +26,13 @@ import ./storage/partitions { MarksAhead, Partition, Partitions, Spot, first_spo
 pub type Sequence { partitions: Partitions, by_start: Directory, by_first: Directory }
   claim @by_start.keys == @partitions.headers.map(header => Int(header.start))
   claim @by_first.keys == @partitions.headers.map(header => header.first)
+  claim 0 <= 800 * @partitions.bits.spare_bytes() <= @partitions.bits.size
 
 // The values that were put in, for claims to use. They aren't kept as a list.
 pub spec fn Sequence.values(self) -> [Int] { @partitions.values }
+
+// The room that it keeps for more values, for claims to use. It has none unless it was carried on.
+pub spec fn Sequence.spare_bytes(self) -> Int { @partitions.bits.spare_bytes() }
 
 // A value, and where it is in its sequence.
 pub data Entry { index: Size, value: Int }
@@ -54,10 +58,11 @@ pub fn Sequence.of(values: [Int]) -> Sequence fails Decrease {
   }
 
   claim if succeeds { result.values() == values and result.size() == values.size }
+  claim if succeeds { result.spare_bytes() == 0 }
 
   var builder = Builder.new()
   for position, value in values {
-    invariant builder.values() == values[..position]
+    invariant builder.values() == values[..position] and not builder.is_carried_on
 
     builder.push(value)
   }
@@ -65,10 +70,10 @@ pub fn Sequence.of(values: [Int]) -> Sequence fails Decrease {
   builder.finish()
 }
 
-fn Sequence.from_partitions(take encoded: Partitions) -> Sequence {
-  claim identical(result.partitions, old encoded)
+fn Sequence.from_partitions(take encoded: Partitions, expects_more: Bool) -> Sequence {
+  claim result.partitions.is_trimmed_from(old encoded, expects_more)
 
-  encoded.shrink_to_fit()
+  encoded.trim(expects_more)
   proof partitions.headers_rise(encoded)
   by_start = Directory.new(encoded.headers.map(header => header.start))
   by_first = Directory.new(encoded.headers.map(header => header.first))
@@ -177,12 +182,15 @@ inline fn Sequence.partition_of_index(self, index: Size) -> Size {
   @by_start.count_below(index + 1, @partitions.headers, header => header.start) - 1
 }
 
-// Returns how much the sequence keeps on the heap, including what it uses to find a partition.
+// Returns how much the sequence keeps on the heap, including what it uses to find a partition, and
+// any spare room.
 pub fn Sequence.size_in_bytes(self) -> Int {
-  // Beside its bits, each partition takes from 32 to 40 bytes, and the whole up to 64 more.
+  // Beside its bits, each partition takes from 32 to 40 bytes, and the whole up to 64 more. The
+  // spare room is at most 1% of the bits.
   spec bits = @layout().sum(partition => partition.bits)
   spec count = @layout().size
-  claim bits + 8 * 32 * count <= 8 * result <= bits + 8 * (40 * count + 64)
+  claim bits + 8 * 32 * count <= 8 * (result - @spare_bytes()) <= bits + 8 * (40 * count + 64)
+    and 0 <= 100 * 8 * @spare_bytes() <= bits
   claim never panics
 
   proof partitions.bits_add_up(@partitions, count)

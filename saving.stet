@@ -15,7 +15,7 @@ spec fn Sequence.is_saved_as(self, bytes: [u8]) -> Bool {
 // are never more of them than `size_in_bytes()`. FORMAT.md describes them.
 pub fn Sequence.save(self) -> List<u8> {
   claim @is_saved_as(result)
-  claim result.size <= @size_in_bytes()
+  claim result.size <= @size_in_bytes() - @spare_bytes()
   claim never panics
 
   proof contents.encoding_is_short(@partitions)
@@ -24,6 +24,7 @@ pub fn Sequence.save(self) -> List<u8> {
 
 // Loads bytes that hold exactly one saved sequence.
 pub fn Sequence.load(bytes: [u8]) -> Sequence fails LoadError {
+  claim if succeeds { result.spare_bytes() == 0 }
   claim never panics
 
   Loaded { sequence, end } = Sequence.load_at(bytes, 0)
@@ -37,6 +38,8 @@ pub fn Sequence.load_at(bytes: [u8], offset: Int) -> Loaded fails LoadError {
   claim if succeeds {
     offset < result.end <= bytes.size and result.sequence.is_saved_as(bytes[offset..result.end])
   }
+
+  claim if succeeds { result.sequence.spare_bytes() == 0 }
 
   claim every original: Sequence {
     every saved: List<u8> {
@@ -56,7 +59,8 @@ pub fn Sequence.load_at(bytes: [u8], offset: Int) -> Loaded fails LoadError {
 
   inside = frame.unwrap(bytes[offset..])
   encoded = contents.decode(inside) else fail :damaged
-  Loaded { sequence: Sequence.from_partitions(encoded), end: offset + frame.overhead + inside.size }
+  sequence = Sequence.from_partitions(encoded, expects_more: false)
+  Loaded { sequence, end: offset + frame.overhead + inside.size }
 }
 
 // What's saved is what's loaded, whatever is around it.

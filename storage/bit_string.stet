@@ -7,10 +7,11 @@ import masks
 // How many bits a field has.
 pub type Width = u8 where it < 64
 
-// Bit 0 is the lowest bit of the first word. There's always a spare word after the one that holds
-// position `size`, so a field can be read or written as two words with no test for the end.
+// Bit 0 is the lowest bit of the first word. There's always another word after the one that holds
+// position `size`, so a field can be read or written as two words with no test for the end. Any
+// words beyond that are spare room to grow into.
 pub type BitString { words: List<u64>, pub readonly size: Size }
-  claim @words.size == @size / 64 + 2
+  claim @words.size >= @size / 64 + 2
   claim every at in @size..64 * @words.size { not bit_at(@words, at) }
 
 spec fn bit_at(words: [u64], at: Int) -> Bool {
@@ -90,25 +91,37 @@ pub fn BitString.add_zeros(edit self, count: Size) {
   @words.grow_to(@size / 64 + 2, 0)
 }
 
-// Keeps just the first `size` bits.
+// Keeps just the first `size` bits. The words that held the rest become spare room.
 pub fn BitString.truncate(edit self, size: Size) {
   proved require size <= @size
   claim @size == size and every i in 0..size { @has(i) == (old self).has(i) }
 
-  @size = size
-  @words.truncate(size / 64 + 2)
   @words[size / 64] = lowest_bits(@words[size / 64], u8(size % 64))
-  @words[size / 64 + 1] = 0
+  @words[size / 64 + 1..@size / 64 + 1].fill(0)
+  @size = size
 }
 
-pub fn BitString.shrink_to_fit(edit self) {
-  claim identical(self, old self)
+pub spec fn BitString.spare_bytes(self) -> Int { 8 * (@words.size - (@size / 64 + 2)) }
 
+// Gives back the spare room. If more bits are expected, it keeps up to 1% for them.
+pub fn BitString.trim(edit self, expects_more: Bool) {
+  claim @size == old @size and every i in 0..@size { @has(i) == (old self).has(i) }
+  claim 0 <= 800 * @spare_bytes() <= if expects_more { @size } else { 0 }
+
+  // Trimming copies all the words, so it's put off while some room is left, within the limit. Then
+  // the list hasn't grown since it was last trimmed, and has no capacity beyond its size.
+  needed = @size / 64 + 2
+  if expects_more and 0 < @words.size - needed <= @size / 64 / 100 { return }
+
+  // The new room is less than the limit, since cutting the last values again can free some more.
+  wanted = needed + (if expects_more { @size / 64 / 128 } else { 0 })
+  @words.truncate(wanted)
+  @words.grow_to(wanted, 0)
   @words.shrink_to_fit()
 }
 
 pub fn BitString.size_in_bytes(self) -> Int {
-  claim @size + 64 < 8 * result <= @size + 128
+  claim @size + 64 < 8 * (result - @spare_bytes()) <= @size + 128
 
   8 * @words.size
 }
@@ -118,8 +131,9 @@ pub fn BitString.put_bytes(self, edit bytes: List<u8>) {
   claim bytes == old bytes + @bytes()
 
   end = bytes.size + (@size + 7) / 8
-  bytes.reserve_exact(8 * @words.size)
-  for done, word in @words {
+  words = @words[..@size / 64 + 1]
+  bytes.reserve_exact(8 * words.size)
+  for done, word in words {
     invariant bytes.size == old bytes.size + 8 * done and (old bytes).is_prefix_of(bytes)
     invariant every index in 0..8 * done { bytes[old bytes.size + index] == @byte_at(index) }
 

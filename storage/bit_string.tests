@@ -1,3 +1,5 @@
+import sim
+
 test "fields read back as they were written" (fields: List<(Width, u64)>) {
   var bits = BitString.new()
   for (width, number) in fields {
@@ -93,4 +95,20 @@ test "truncating leaves only zeros to grow into" {
     bits.add_zeros(200)
     expect bits.count_ones(0, size) == size and bits.count_ones(size, size + 200) == 0
   }
+}
+
+// A full list asks the heap for as much again when it grows. One with spare room asks for nothing.
+test "trimming keeps just the room that it reports" {
+  expects_more = each(false, true)
+  var bits = BitString.new()
+  for (kept, added) in [(0, 640_000), (640_000, 1), (639_000, 0), (300_000, 64), (1000, 100_000)] {
+    bits.truncate(kept)
+    bits.add_zeros(added)
+    bits.trim(expects_more)
+  }
+
+  spare_words = bits.words.size - (bits.size / 64 + 2)
+  expect spare_words == if expects_more { 12 } else { 0 }
+  expect sim.bytes_allocated(() => bits.add_zeros(64 * spare_words)) == 0
+  expect sim.bytes_allocated(() => bits.add_zeros(64)) >= bits.size / 8
 }

@@ -362,11 +362,25 @@ pub inline fn distance(low: Int, high: Int) -> u64 {
   u64.wrap(high) -% u64.wrap(low)
 }
 
-pub fn Partitions.shrink_to_fit(edit self) {
-  claim identical(self, old self)
+// Gives back the spare room, apart from a little among the bits if more values are expected.
+pub fn Partitions.trim(edit self, expects_more: Bool) {
+  claim @is_trimmed_from(old self, expects_more)
 
+  spec before = @bits
   @headers.shrink_to_fit()
-  @bits.shrink_to_fit()
+  @bits.trim(expects_more)
+  proof bit_string.same_bits_have_same_bytes(@bits, before)
+  prove every partition in @opened { partition.is_in(@bits) } by {
+    later_bits_leave_it_alone(partition, before, @bits)
+  }
+}
+
+// Whether only the spare room has changed, and that's within its limit.
+pub spec fn Partitions.is_trimmed_from(self, before: Partitions, expects_more: Bool) -> Bool {
+  @values == before.values
+    and identical(@opened, before.opened)
+    and @bits.bytes() == before.bits.bytes()
+    and 0 <= 800 * @bits.spare_bytes() <= if expects_more { @bits.size } else { 0 }
 }
 
 pub fn Partitions.size_in_bytes(self) -> Int {

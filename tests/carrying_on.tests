@@ -75,8 +75,8 @@ test "carrying on unpacks only the end of a sequence" {
   }) < if gap == 1 { 20_000 } else { 270_000 }
 }
 
-// Returns the bytes that are allocated in adding the last values, one in each round. Whatever is
-// copied has to be allocated, so this follows the time, and is the same on any machine.
+// Returns the bytes that are allocated in adding the last values, one in each round. Unlike the
+// time, that's the same on any machine.
 fn cost_of_rounds(values: [Int], rounds: Int) -> Int {
   var sequence = Sequence.of(values[..values.size - rounds])
   sim.bytes_allocated(() => {

@@ -22,6 +22,21 @@ test "a sequence of any one density reports the memory that it holds" {
   expect sequence.size_in_bytes() == heap_bytes(sequence)
 }
 
+test "a sequence that's carried on reports its spare room, which is at most 1% and isn't saved" {
+  values = values_of(List.filled(40, Stretch { texture: each(Texture.all), length: 1500 }))
+  var sequence = Sequence.of(values[..50_000])
+  for step in [0, 1, 1, 30, 300, 1, 9000, 0] {
+    var builder = sequence.into_builder()
+    for value in values[builder.size()..][..step] { builder.push(value) }
+    sequence = builder.finish()
+    expect sequence.size_in_bytes() == heap_bytes(sequence)
+
+    loaded = Sequence.load(sequence.save())
+    expect 100 * sequence.size_in_bytes() <= 101 * loaded.size_in_bytes()
+    expect loaded.save() == sequence.save()
+  }
+}
+
 test "a builder never holds more than 128 KB beyond the sequence so far" {
   gap = each(1, 2, 1000)
   var builder = Builder.new()
