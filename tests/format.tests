@@ -1,8 +1,9 @@
-// These bytes were worked out from FORMAT.md by another program. What's saved has to load in every
-// later release, so never change them.
+// The bytes in hex were worked out from FORMAT.md by another program. What's saved has to load in
+// every later release, so never change them, or those in saved/.
 
 import codec
 import rising { Sequence }
+import ./samples { backoff, retry_times }
 
 data Sample { values: List<Int>, hex: Text }
 
@@ -40,4 +41,19 @@ test "what version 1 saved still loads" {
     bytes = codec.from_hex(sample.hex) else panic("each sample is in hex")
     expect Sequence.load(bytes).cursor().list() == sample.values
   }
+}
+
+// An earlier release saved these, and it chose other cuts.
+const saved_backoff: [u8] = embed "saved/backoff.bin"
+
+test "what was saved with other cuts keeps them, and can be carried on" {
+  values = retry_times(backoff + backoff.reversed())
+  sequence = Sequence.load(saved_backoff)
+  expect sequence.cursor().list() == values and sequence.save() == saved_backoff
+  expect sequence.layout().size == 418
+  expect sequence.layout().sum(partition => partition.bits + 8 * 32) == 407_587
+
+  var builder = sequence.into_builder()
+  builder.push(334_180_402)
+  expect builder.finish().cursor().list() == values + [334_180_402]
 }

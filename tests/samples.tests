@@ -58,6 +58,21 @@ pub fn bursts(count: Int, seed: Int, start: Int = 0) -> List<Int> {
   values
 }
 
+// The times of retries: 130 gaps of 2 and then the waits, all 200 times over.
+pub fn retry_times(waits: [Int]) -> List<Int> {
+  var time = 0
+  (List.filled(130, 2) + waits).repeat(200).map(gap => {
+    time += gap
+    time
+  })
+}
+
+// These are floor(2 * 1.9^i).
+pub const backoff: List<Int> = [
+  2, 3, 7, 13, 26, 49, 94, 178, 339, 645, 1226, 2329, 4426, 8410, 15_980, 30_362, 57_688, 109_607,
+  208_254, 395_683,
+]
+
 fn next_gap(texture: Texture, rank: Int, edit rng: random.Rng) -> Int {
   match texture {
     :run => 1
