@@ -1,5 +1,5 @@
 import rising { Form, PartitionInfo, Sequence }
-import ./samples { Stretch, Texture, every_texture, values_of }
+import ./samples { Stretch, Texture, backoff, every_texture, retry_times, values_of }
 
 // Works out a form's size from the values alone, or none if the form can't hold them.
 fn plain_bits(form: Form, values: [Int]) -> i128? {
@@ -97,4 +97,26 @@ test "short bursts that are very far apart take no more room together than apart
 test "dense stretches that meet at a repeat take no more room together than apart" {
   offsets = List.filled_by(500, i => i * 3 / 2)
   expect_bursts_stay_small(offsets, offsets[499])
+}
+
+// Each limit is 10% above the bits that the best cuts take.
+fn expect_retries_stay_small(waits: [Int], count: Int, last: Int, most_bits: Int) {
+  values = retry_times(waits)
+  expect values.size == count and values.first() == 2 and values.last() == last
+  expect bits_with_headers(values) <= most_bits
+
+  sequence = Sequence.of(values)
+  for index, value in values { expect sequence.get(index) == value }
+}
+
+test "gaps that widen and then narrow gradually stay small" {
+  expect_retries_stay_small(backoff + backoff.reversed(), 34_000, 334_180_400, 301_238)
+}
+
+test "gaps that widen gradually and then narrow at once stay small" {
+  expect_retries_stay_small(backoff, 30_000, 167_116_200, 230_810)
+}
+
+test "gaps that double stay small" {
+  expect_retries_stay_small(List.filled_by(20, i => 2 << i), 30_000, 419_482_000, 236_094)
 }
