@@ -1,5 +1,5 @@
 import ./partitions { Partitions }
-import /tests/samples { Stretch, Texture, bursts, values_of }
+import /tests/samples { Stretch, Texture, bursts, slopes, values_of }
 
 fn partition_bits(values: [Int], start: Int, end: Int, has_repeats: Bool) -> Int {
   span = u64(values[end - 1] - values[start])
@@ -60,6 +60,11 @@ test "the cuts come within 5% of the best that are possible" {
 // A stretch that comes round many times repeats any loss, so this finds those that a pair hides.
 test "the cuts between bursts of any shape come within 10% of the best" (seed: Int) {
   values = bursts(1500, seed)
+  expect 100 * chosen_bits(values) <= 110 * fewest_bits(values)
+}
+
+test "the cuts on slopes of any shape come within 10% of the best" (seed: Int) {
+  values = slopes(1500, seed)
   expect 100 * chosen_bits(values) <= 110 * fewest_bits(values)
 }
 

@@ -1,7 +1,7 @@
 import random
 import rising { Decrease, Entry, PartitionInfo, Sequence }
 import sim
-import ./samples { Stretch, Texture, bursts, every_texture, values_of }
+import ./samples { Stretch, Texture, bursts, every_texture, slopes, values_of }
 
 fn carried_on(take sequence: Sequence, values: [Int]) -> Sequence {
   var builder = sequence.into_builder()
@@ -139,4 +139,8 @@ test "any one density stays small as it grows through several batches" {
 test "bursts of any shape stay small as they grow" (seed: Int) {
   // This many of the widest jumps take most of the range of Int.
   expect_stays_small(bursts(12_000, seed, start: Int.min_value()), 1100, 10)
+}
+
+test "slopes of any shape stay small as they grow" (seed: Int) {
+  expect_stays_small(slopes(12_000, seed), 1100, 10)
 }

@@ -58,6 +58,57 @@ pub fn bursts(count: Int, seed: Int, start: Int = 0) -> List<Int> {
   values
 }
 
+// Makes at least `count` values, from a dense stretch and a slope over and over. The seed chooses
+// the stretch, how fast and how far the gaps then widen, and whether they widen, narrow or do both.
+pub fn slopes(count: Int, seed: Int) -> List<Int> {
+  var rng = random.new(seed)
+  textures = [Texture.run, :dense, :medium, :constant, :nearly_run, :ticks, :pairs]
+  texture = textures[rng.below(textures.size)]
+  scale = [1, 1, 2, 3, 100][rng.below(5)]
+  widening = widening_gaps(scale, edit rng)
+  slope = match rng.below(4) {
+    0 => copy widening
+    1 => widening.reversed()
+    else => widening + widening.reversed()
+  }
+
+  // If the period is a round number, a cut that's badly placed can be so every time.
+  period = (8 + rng.below(32 << rng.below(5)) + slope.size).round_up([1, 16, 64][rng.below(3)])
+  has_jitter = rng.below(3) == 0
+  var values = List<Int>(), value = 0
+  for rank in rng.below(64)..count + 64 {
+    value += if slope.get(rank % period - (period - slope.size)) is some(gap) {
+      if has_jitter { gap / 2 + rng.below(gap + 1) } else { gap }
+    } else {
+      scale * next_gap(texture, rank, edit rng)
+    }
+
+    values.push(value)
+  }
+
+  values
+}
+
+// The gaps grow by a factor or by a step, up to a limit where they may stay for a while.
+fn widening_gaps(first: Int, edit rng: random.Rng) -> List<Int> {
+  (factor, step) = if rng.below(4) == 0 {
+    (1.0, F64(first * (1 + rng.below(1 << rng.below(8)))))
+  } else {
+    (1.02 + 1.5 * rng.float() * rng.float(), 0.0)
+  }
+
+  limit = F64(first << (3 + rng.below(35)))
+  most = 1 + rng.below(32 << rng.below(4))
+  var gaps = List<Int>(), gap = F64(first)
+  while gap <= limit and gaps.size < most {
+    gaps.push(gap.to_int() else panic("the limit is an Int"))
+    gap = gap * factor + step
+  }
+
+  if rng.below(4) == 0 { gaps.grow_by(rng.below(32), gaps[gaps.size - 1]) }
+  gaps
+}
+
 // The times of retries: 130 gaps of 2 and then the waits, all 200 times over.
 pub fn retry_times(waits: [Int]) -> List<Int> {
   var time = 0
