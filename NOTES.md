@@ -1,6 +1,10 @@
 # Notes
 
 ## Open questions
+- Does the limit of 20% on slower building apply to every input? Finding gradual gaps costs under 15%
+  on the benchmark and on the retry times in the tests. It costs up to 30% where the gaps climb steeply
+  and come back every 40 to 130 values, with hardly any dense stretch between. Trying fewer cuts there
+  brought that to 23%, but left other gradual gaps more than 10% above the best. So size came first.
 - What should `skip_to_predecessor` do if the cursor has already passed the record that holds the
   target? That happens when hits come out of order, or when you read on and the next hit is in the same
   record. The ticket has it land on that record, but rule 4 says that a cursor never moves backward. So
@@ -14,7 +18,8 @@
 3. Input that ever decreases is refused, and I'm told the position. No other input is refused.
 4. A cursor never moves backward, and a skip never passes the value that I asked for.
 5. Each partition uses the smallest form that can hold it exactly.
-6. Dense and sparse stretches each stay small, even when they're in the same sequence.
+6. Dense and sparse stretches each stay small, even when they're in the same sequence, and also
+   when one turns gradually into the other.
 7. What I save is exactly what I load, and carrying on never changes a value that's already there.
 8. Whatever bytes I load, I get either a refusal or a sequence whose values never decrease, whose
    partitions have their smallest forms, and whose reads, searches and cursors are right.

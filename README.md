@@ -200,14 +200,15 @@ unproved.
 - That dense and sparse stretches each stay small, which depends on where the cuts fall. The proofs
   would allow any cuts that are at most 1,024 values apart. The cuts come from a quick search and may
   not be the best. They're within 5% of the best on a sample of every pair of twelve densities, and
-  within 10% on generated bursts of up to 1,025 values, with jumps of every scale between them. Gaps
-  that widen gradually aren't among those tests, and have taken 50% more than the best.
+  within 10% on generated bursts of up to 1,025 values, with jumps of every scale between them.
+  They're also within 10% on generated dense stretches with gaps between them that widen, narrow or
+  both, by a fixed step or by a factor of up to 2.5, with and without jitter. Other input may do worse.
 - That a sequence stays small as it grows in small steps. It's within 5% of one that's built in one go
-  for each of twelve densities, and within 10% on generated bursts. That a continued run stays one run
-  depends on the cuts too.
+  for each of twelve densities, and within 10% on generated bursts and gradual gaps. That a continued
+  run stays one run depends on the cuts too.
 - Which form wins a tie.
 - That the bytes are as FORMAT.md says, on samples that another program worked out from that page, and
-  that three small values take at most 32.
+  that three small values take at most 32. One sample that an earlier release saved still loads.
 - Which reason a changed or forged byte is refused for, and how the reasons are worded.
 - That saving, loading and carrying on cost no more than in proportion to the bytes. Tests use a run of
   2^56 values, and count what's allocated for forged counts.

@@ -3,6 +3,8 @@
 // Trying every cut would take a thousand steps for each value. So this picks a few candidates, on a
 // regular grid and wherever the density changes, and finds the cheapest way through those, counting
 // each partition's header as well as its bits. A poor choice here can only waste space.
+//
+// Density changes either at once, at an *edge*, or gradually, on a *slope*.
 
 import ./forms { Shape, max_count, smallest_encoding }
 import ./partitions { distance, header_bytes }
@@ -21,13 +23,22 @@ const short_stretch_saving = 8 * header_bytes / neighbors
 // are, and the one that was best for the candidate before.
 const near_candidates = 24
 
+// Each gap on a slope is like its neighbors, so slopes are found by comparing blocks of this many.
+const block_size = 16
+
+// Trying every start for each candidate on a slope could double the time of a build. So it only
+// gets this many of the nearest, and the one that was best for the candidate before.
+const near_slope_candidates = 3
+
 // A place where a cut could go, which is just before `values[at]`. The values from `distinct_from`
 // up to there have no repeats. `grid_before` numbers the last earlier candidate that's on the grid.
-data Candidate { at: Size, distinct_from: Size, grid_before: Size }
+data Candidate { at: Size, distinct_from: Size, grid_before: Size, is_on_slope: Bool = false }
 
 // The cheapest way to encode all the values before a candidate. It's given by the candidate at
 // which its last partition starts.
 data Route { bits: Int, previous: Size, ends_with_run: Bool = false }
+
+type Direction = forward | backward
 
 // Returns the index at which each partition after the first starts. The values mustn't decrease. A
 // long run is cut into pieces, which `Partitions.add` joins up again.
@@ -93,6 +104,10 @@ fn find_candidates(values: [Int]) -> List<Candidate> {
   claim are_candidates(result) and result.last()?.at == values.size
   claim every i in 1..result.size { result[i].grid_before < i }
 
+  var is_on_slope = List.filled(values.size, false)
+  mark_slopes(values, :forward, edit is_on_slope)
+  mark_slopes(values, :backward, edit is_on_slope)
+
   var candidates = List<Candidate>(), distinct_from: Size = 0, grid_before: Size = 0
   for at, value in values {
     invariant are_candidates(candidates) and candidates.is_empty() == (at == 0)
@@ -105,6 +120,8 @@ fn find_candidates(values: [Int]) -> List<Candidate> {
       grid_before = candidates.size - 1
     } else if is_edge(values, at) {
       candidates.push(Candidate { at, distinct_from, grid_before })
+    } else if is_on_slope[at] {
+      candidates.push(Candidate { at, distinct_from, grid_before, is_on_slope: true })
     }
 
     if at > 0 and value == values[at - 1] { distinct_from = at }
@@ -147,6 +164,47 @@ inline fn are_distinct(values: [Int]) -> Bool {
   every i in 1..values.size { values[i - 1] != values[i] }
 }
 
+// Marks where the gaps have grown much wider than they were. Gaps that narrow are found by reading
+// the values backward.
+inline fn mark_slopes(values: [Int], direction: Direction, edit is_on_slope: [Bool]) {
+  proved require is_on_slope.size == values.size
+
+  // `narrowest` is the least span of a block since the last mark. The first mark has none before it
+  // to keep away from.
+  var narrowest = u64.max_value(), marked: Int = -grid_spacing
+  for block in 0..(values.size - 1) / block_size {
+    (start, end) = (block * block_size, (block + 1) * block_size)
+    span = direction.span(values, start, end)
+
+    // A cut has to pay for a header, so the gentler a slope is, the further apart its marks are.
+    rise = span.bit_width() - narrowest.bit_width()
+    if span / 4 > narrowest and rise * (end - marked) >= 8 * header_bytes {
+      // The best cut is about where a gap is wider than eight of the narrow ones, which may have
+      // happened in the block before.
+      limit = narrowest / (block_size / 8)
+      marked = start + 1
+      if block > 0 and direction.span(values, start - 1, start) > limit { marked -= block_size }
+      while marked < end and direction.span(values, marked - 1, marked) <= limit { marked += 1 }
+
+      is_on_slope[if direction is :forward { marked } else { values.size - marked }] = true
+      narrowest = span
+    }
+
+    // Repeats are hardly cheaper than gaps of 1, so they count as those.
+    narrowest = min(narrowest, max(span, block_size))
+  }
+}
+
+// Returns the distance between two values, whose indexes count from where the reading starts.
+inline fn Direction.span(self, values: [Int], start: Size, end: Size) -> u64 {
+  proved require start <= end < values.size
+
+  match self {
+    :forward => distance(values[start], values[end])
+    :backward => distance(values[values.size - 1 - end], values[values.size - 1 - start])
+  }
+}
+
 // `routes` has a route to each candidate that comes before `end`.
 inline fn cheapest_route(
   values: [Int],
@@ -171,7 +229,10 @@ inline fn cheapest_route(
 
     decreases previous
 
-    previous = if routes.size - previous < near_candidates {
+    previous = if end.is_on_slope and routes.size - previous >= near_slope_candidates {
+      if previous <= last_start { break }
+      last_start
+    } else if routes.size - previous < near_candidates {
       previous - 1
     } else if last_start < previous {
       max(candidates[previous].grid_before, last_start)
@@ -183,13 +244,19 @@ inline fn cheapest_route(
     start = candidates[previous].at
     if end.at - start > max_count { break }
 
+    // To save time, an end on the grid passes over the slopes that haven't paid off by now.
+    is_on_slope = candidates[previous].is_on_slope
+    is_far = routes.size - previous > near_slope_candidates
+    if is_on_slope and is_far and previous != last_start and end.at % grid_spacing == 0 { continue }
+
     span = distance(values[start], values[end.at - 1])
     shape = Shape { count: end.at - start, span, has_repeats: start < end.distinct_from }
     encoding = smallest_encoding(shape)
     var bits = route.bits + encoding.bits
 
     // Starting further back would save one header at most, so it can't make up for more than that.
-    if bits > best.bits { break }
+    // That doesn't follow on a slope, whose route came from a shorter search.
+    if bits > best.bits and not is_on_slope { break }
 
     // A run that carries on from another shares its header.
     is_run = encoding.form is :run
