@@ -47,3 +47,19 @@ test "a builder never holds more than 128 KB beyond the sequence so far" {
     }
   }
 }
+
+test "saving ten million values needs little more than the bytes that it returns" {
+  set_time_limit(120s)
+  var builder = Builder.new(), bytes = List<u8>()
+  for index in 0..10_000_000 { builder.push(1000 * index) }
+  sequence = builder.finish()
+  expect sequence.size_in_bytes() / 100_000 == 153
+
+  // This counts what's freed again too, so it's at least the peak.
+  allocated = sim.bytes_allocated(() => { bytes = sequence.save() })
+  expect 10 * allocated <= 12 * bytes.size
+
+  loaded = Sequence.load(bytes)
+  expect loaded.size() == 10_000_000
+  for index, value in loaded.cursor() { expect value == 1000 * index }
+}
