@@ -2,7 +2,7 @@
 
 import rising { Builder, Sequence }
 import sim
-import ./samples { Stretch, Texture, every_texture, values_of }
+import ./samples { Stretch, Texture, bursts, every_texture, values_of }
 
 // A copy allocates just what the original holds, with no spare room.
 fn heap_bytes<T: Copy + Owned>(original: T) -> Int {
@@ -45,6 +45,20 @@ test "a builder never holds more than 128 KB beyond the sequence so far" {
     if index % 4093 == 0 {
       expect heap_bytes(builder) <= heap_bytes((copy builder).finish()) + (128 << 10)
     }
+  }
+}
+
+// Short bursts are mostly descriptions, and long stretches are mostly bits.
+test "saving allocates only the bytes that it returns" (
+  numbers: List<Int>,
+  stretches: [Stretch; 3],
+  seed: Int,
+) {
+  for values in [numbers.sorted(), values_of(stretches, seed), bursts(1500, seed)] {
+    sequence = Sequence.of(values)
+    var bytes = List<u8>()
+    allocated = sim.bytes_allocated(() => { bytes = sequence.save() })
+    expect allocated == bytes.size
   }
 }
 
