@@ -31,6 +31,7 @@
     target.
 13. The size that a sequence reports is what it really keeps, spare room included.
 14. On average, a round of carrying on doesn't cost more because the earlier values take more bytes.
+15. Saving needs little more memory than the sequence and the bytes that it returns.
 
 ## Other rules
 - Positions and indexes count from 0.

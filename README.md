@@ -118,9 +118,17 @@ and takes the smallest of three forms:
   string. That's about 2 + log2(mean gap) bits a value. It's the only form that can hold a repeat.
 
 The last two hold up to 1,024 values, so a read scans only a few words once its partition is found.
-Building can briefly take twice the memory of the finished sequence.
 
-These are from bench/main.stet, with 10 million values on one core of a Xeon server. The bits include
+Memory briefly peaks above the size of the sequence. The example is 100 million values that are 1,000
+apart, which take 153 MB, or 150 MB when they're saved.
+
+| While | The peak is about | Example |
+|-|-|-:|
+| Building or carrying on | Twice the finished sequence | 307 MB |
+| Saving | The sequence and the bytes that are returned, so at most twice the sequence | 304 MB |
+| Loading | The bytes that are given and twice the sequence, so three times the sequence | 461 MB |
+
+The times below are from bench/main.stet, with 10 million values on one core of a Xeon server. The bits include
 headers, and the rest are nanoseconds for each value or call. `get` and the searches are at random
 places, and each skip's target is about 20 values after the last. A plain list takes 64 bits a value,
 and about 110 ns for a binary search.
@@ -135,7 +143,7 @@ and about 110 ns for a binary search.
 | About 3,000 copies of each value | 1.4 | 13 | 55 | 35 | 45 | 5.1 | 2 | 10 | 0.1 | 8 |
 
 Saved bytes are never more than `size_in_bytes()`, and up to three values between 0 and a million take
-at most 32. Saving copies the bits. Loading trusts none of them, so it unpacks each partition and packs
+at most 32. Saving copies the bits once. Loading trusts none of them, so it unpacks each partition and packs
 it again. Neither walks through a run, which takes the same time however long it is. A list of three
 values saves in about 50 ns, and loads in about 240.
 
@@ -216,7 +224,8 @@ unproved.
   allocate, for gaps of every width, and another times them on 20 million values.
 - What's really on the heap. Tests count the bytes that are allocated, and find that `size_in_bytes`
   is exact, that a builder holds at most 128 KB more than its sequence so far (not counting spare
-  room), and that `finish` gives back all the spare room that it doesn't report.
+  room), and that `finish` gives back all the spare room that it doesn't report. They also find that
+  saving allocates only the bytes that it returns. The peaks above were measured by hand.
 
 The tests also compare `get`, both searches and cursors with a plain list, on generated values of many
 densities, at both ends of Int and on a stream of 20 million that's saved, loaded and carried on.

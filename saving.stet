@@ -19,7 +19,10 @@ pub fn Sequence.save(self) -> List<u8> {
   claim never panics
 
   proof contents.encoding_is_short(@partitions)
-  frame.wrap(contents.encode(@partitions))
+  var bytes = frame.start(contents.encoded_size(@partitions))
+  contents.encode(@partitions, edit bytes)
+  frame.finish(edit bytes)
+  bytes
 }
 
 // Loads bytes that hold exactly one saved sequence.

@@ -130,17 +130,15 @@ pub fn BitString.size_in_bytes(self) -> Int {
 pub fn BitString.put_bytes(self, edit bytes: List<u8>) {
   claim bytes == old bytes + @bytes()
 
-  end = bytes.size + (@size + 7) / 8
-  words = @words[..@size / 64 + 1]
-  bytes.reserve_exact(8 * words.size)
-  for done, word in words {
+  for done, word in @words[..@size / 64] {
     invariant bytes.size == old bytes.size + 8 * done and (old bytes).is_prefix_of(bytes)
     invariant every index in 0..8 * done { bytes[old bytes.size + index] == @byte_at(index) }
 
     bytes.put_le64(word)
   }
 
-  bytes.truncate(end)
+  // The list may have no room for the whole of the last word.
+  bytes.extend(@words[@size / 64].le_bytes()[..(@size % 64 + 7) / 8])
 }
 
 pub inline fn BitString.prefetch(self, at: Int) { @words.prefetch(at / 64) }

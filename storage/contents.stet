@@ -34,14 +34,38 @@ spec fn description_bytes(description: Description) -> List<u8> {
   [code_of(form)] + leb128.encoding(count) + leb128.encoding(Int(leb128.zigzag(first)))
 }
 
-pub fn encode(stored: Partitions) -> List<u8> {
-  claim result == encoding_of(stored)
+pub fn encoded_size(stored: Partitions) -> Int {
+  claim result == encoding_of(stored).size
 
-  var bytes = List<u8>()
+  var size = varint_size(u64(stored.headers.size))
+  for number in 0..stored.headers.size {
+    invariant size <= 10 + 21 * number
+    invariant size
+      == leb128.encoding(stored.headers.size).size
+        + descriptions_of(stored)[..number].flat_map(description_bytes).size
+
+    partition = stored.open(number)
+    size += 1 + varint_size(u64(partition.count)) + varint_size(leb128.zigzag(partition.first))
+  }
+
+  size + (stored.bits.size + 7) / 8
+}
+
+fn varint_size(number: u64) -> Int {
+  claim 1 <= result <= 10 and result == leb128.encoding(Int(number)).size
+
+  max(number.bit_width() + 6, 7) / 7
+}
+
+// Appends the contents.
+pub fn encode(stored: Partitions, edit bytes: List<u8>) {
+  claim bytes == old bytes + encoding_of(stored)
+
   leb128.put(edit bytes, u64(stored.headers.size))
   for number in 0..stored.headers.size {
     invariant bytes
-      == leb128.encoding(stored.headers.size)
+      == old bytes
+        + leb128.encoding(stored.headers.size)
         + descriptions_of(stored)[..number].flat_map(description_bytes)
 
     partition = stored.open(number)
@@ -51,7 +75,6 @@ pub fn encode(stored: Partitions) -> List<u8> {
   }
 
   stored.bits.put_bytes(edit bytes)
-  bytes
 }
 
 // Returns none unless these are the very bytes that `encode` gives for some partitions. It builds
@@ -80,7 +103,10 @@ pub fn decode(bytes: [u8]) -> Partitions? {
   }
 
   // This refuses a form that isn't the smallest, runs that touch, and any kind of padding.
-  if encode(stored) == bytes { stored } else { none }
+  var encoded = List<u8>()
+  encoded.reserve_exact(bytes.size)
+  encode(stored, edit encoded)
+  if encoded == bytes { stored } else { none }
 }
 
 // The count may be forged, so no room is reserved for it.

@@ -72,22 +72,32 @@ pub spec fn has_one_change(bytes: [u8], saved: [u8], at: Int) -> Bool {
     and bytes[..saved.size] == saved.with_item_at(at, bytes[at])
 }
 
-pub fn wrap(contents: [u8]) -> List<u8> {
-  claim is_frame(result) and contents_of(result) == contents
-  claim result.size == contents.size + overhead
+// Starts a frame, with room for this many bytes of contents. The caller appends those, so that they
+// never have to be copied, and then calls `finish`.
+pub fn start(room: Size) -> List<u8> {
+  claim result.size == contents_at
 
   var bytes = List<u8>()
-  bytes.reserve_exact(contents.size + overhead)
-  bytes.extend(magic)
-  bytes.push(version)
+  bytes.reserve_exact(room + overhead)
+  bytes.grow_to(contents_at, 0)
+  bytes
+}
+
+// Fills in what goes before the contents, and appends the checksum.
+pub fn finish(edit bytes: List<u8>) {
+  proved require bytes.size >= contents_at
+  claim is_frame(bytes) and contents_of(bytes) == (old bytes)[contents_at..]
+  claim bytes.size == contents_of(bytes).size + overhead
+
+  bytes[..version_at].copy_from(magic)
+  bytes[version_at] = version
 
   // No list has room for 2^48 bytes and a frame, so six bytes are enough.
-  bytes.put_le32(u32.wrap(contents.size))
-  bytes.put_le16(u16.wrap(contents.size >> 32))
-  bytes.push(size_check(bytes))
-  bytes.extend(contents)
+  size = bytes.size - contents_at
+  bytes.store_le32(size_at, u32.wrap(size))
+  bytes.store_le16(size_at + 4, u16.wrap(size >> 32))
+  bytes[size_check_at] = size_check(bytes)
   bytes.put_le32(crc.crc32(0, bytes))
-  bytes
 }
 
 // Returns the contents of the frame at the start of the bytes, and doesn't look beyond it.

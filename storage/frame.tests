@@ -1,4 +1,5 @@
 import codec
+import /tests/samples { wrap }
 
 // The checksum is from zlib.
 test "a frame, worked by hand" {

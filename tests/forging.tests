@@ -5,7 +5,7 @@ import leb128
 import rising { Decrease, Entry, Sequence }
 import sim
 import /storage/frame
-import ./samples { Stretch, Texture, values_of }
+import ./samples { Stretch, Texture, values_of, wrap }
 import ./sizes { expect_layout_is_smallest }
 
 const run: u8 = 0
@@ -29,7 +29,7 @@ fn forged(partitions: [(u8, Int, Int)], bits: Str = "") -> List<u8> {
     contents.push(byte)
   }
 
-  frame.wrap(contents)
+  wrap(contents)
 }
 
 fn values_in(bytes: [u8]) -> List<Int> { Sequence.load(bytes).cursor().list() }
@@ -78,14 +78,14 @@ test "any one bit that's changed among several partitions is refused or sound" {
   for bit in 0..8 * contents.size {
     var changed = copy contents
     changed[bit / 8] ^= u8(1) << (bit % 8)
-    expect_refused_or_sound(frame.wrap(changed))
+    expect_refused_or_sound(wrap(changed))
   }
 }
 
 test "any contents are refused or sound" (form: u8, count: u8, first: Int, bits: List<u8>) {
   var contents: List<u8> = [1, form % 8, count % 8]
   leb128.put_zigzag(edit contents, first)
-  for size in 0..=bits.size { expect_refused_or_sound(frame.wrap(contents + bits[..size])) }
+  for size in 0..=bits.size { expect_refused_or_sound(wrap(contents + bits[..size])) }
 }
 
 test "cuts that a builder wouldn't choose are kept" {
@@ -111,7 +111,7 @@ test "a value outside the integers is damage" {
   expect Sequence.load(forged([(run, 3, top - 1)])) fails :damaged
   expect values_in(forged([(bitmap, 2, top - 2)], "101")) == [top - 2, top]
   expect Sequence.load(forged([(bitmap, 2, top - 1)], "101")) fails :damaged
-  expect Sequence.load(frame.wrap(concat([[1, run, 1], [u8(255); 9], [2]]))) fails :damaged
+  expect Sequence.load(wrap(concat([[1, run, 1], [u8(255); 9], [2]]))) fails :damaged
 }
 
 test "2^56 values load without being walked through, and one more is damage" {
@@ -149,12 +149,12 @@ test "bytes that saving would write another way are damage" {
   expect Sequence.load(forged([(bitmap, 2, 0)], "0101")) fails :damaged
   expect Sequence.load(forged([(bitmap, 2, 0)], "101" + "00001")) fails :damaged
   expect Sequence.load(forged([(bitmap, 2, 0)], "101" + "000000")) fails :damaged
-  expect Sequence.load(frame.wrap([0x80, 0])) fails :damaged
+  expect Sequence.load(wrap([0x80, 0])) fails :damaged
 }
 
 test "a description that makes no sense is damage" {
-  expect Sequence.load(frame.wrap("")) fails :damaged
-  expect Sequence.load(frame.wrap([2, run, 1, 0])) fails :damaged
+  expect Sequence.load(wrap("")) fails :damaged
+  expect Sequence.load(wrap([2, run, 1, 0])) fails :damaged
   expect Sequence.load(forged([(run, 0, 0)])) fails :damaged
   expect Sequence.load(forged([(66, 2, 0)], "1".repeat(200))) fails :damaged
   expect values_in(forged([(elias_fano(0), 1024, 0)], "1".repeat(1024))).size == 1024
@@ -165,7 +165,7 @@ test "a forged count doesn't make a load allocate much" {
   var many_partitions = List<u8>()
   leb128.put(edit many_partitions, 1 << 40)
   for bytes in [
-    frame.wrap(many_partitions),
+    wrap(many_partitions),
     forged([(bitmap, 1 << 40, 0)], "101"),
     forged([(elias_fano(63), 1024, 0)], "101"),
   ] {

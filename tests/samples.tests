@@ -1,6 +1,7 @@
-// Makes rising values for the tests, from stretches of different densities.
+// Makes rising values for the tests, from stretches of different densities, and frames.
 
 import random
+import /storage/frame
 
 pub type Texture =
   | run
@@ -153,4 +154,11 @@ pub fn every_texture() -> List<Stretch> {
   }
 
   stretches
+}
+
+pub fn wrap(contents: [u8]) -> List<u8> {
+  var bytes = frame.start(contents.size)
+  bytes.extend(contents)
+  frame.finish(edit bytes)
+  bytes
 }
