@@ -124,9 +124,14 @@ apart, which take 153 MB, or 150 MB when they're saved.
 
 | While | The peak is about | Example |
 |-|-|-:|
-| Building or carrying on | Twice the finished sequence | 307 MB |
+| Building or carrying on | Twice the finished sequence, plus up to 128 KB for each open builder | 307 MB |
 | Saving | The sequence and the bytes that are returned, so at most twice the sequence | 304 MB |
 | Loading | The bytes that are given and twice the sequence, so three times the sequence | 461 MB |
+
+A builder keeps its latest values unpacked, at 8 bytes each, in room that doubles as it's needed. That
+reaches 128 KB (131,072 bytes) after 8,192 values, and is kept until `finish`, however well they pack.
+So 5,000 open builders with 20,000 values each take about 660 MB, even if their finished sequences
+come to 0.4 MB.
 
 The times below are from bench/main.stet, with 10 million values on one core of a Xeon server. The bits include
 headers, and the rest are nanoseconds for each value or call. `get` and the searches are at random
