@@ -5,12 +5,6 @@
   on the benchmark and on the retry times in the tests. It costs up to 30% where the gaps climb steeply
   and come back every 40 to 130 values, with hardly any dense stretch between. Trying fewer cuts there
   brought that to 23%, but left other gradual gaps more than 10% above the best. So size came first.
-- What should `skip_to_predecessor` do if the cursor has already passed the record that holds the
-  target? That happens when hits come out of order, or when you read on and the next hit is in the same
-  record. The ticket has it land on that record, but rule 4 says that a cursor never moves backward. So
-  the cursor stays where it is, and the skip still returns the record, so that no hit is lost. Reading
-  on then starts from the cursor's `index`, which is beyond the entry's. It could return none instead,
-  but that would look like a target that no record holds.
 
 ## Rules that must always hold
 1. I get back exactly the values that I put in, each at its own index, repeats included.

@@ -80,6 +80,14 @@ test "a predecessor that the cursor has passed is returned, and doesn't take it 
   expect cursor.skip_to_predecessor(5000) == Entry { index: 4, value: 4096 } and cursor.is_done()
 }
 
+test "a second hit in a record that's been read gives it again, and later hits still move on" {
+  sequence = Sequence.of(offsets)
+  var cursor = sequence.cursor()
+  expect cursor.skip_to_predecessor(50) == Entry { index: 2, value: 40 } and cursor.next() == 40
+  expect cursor.skip_to_predecessor(60) == Entry { index: 2, value: 40 } and cursor.index == 3
+  expect cursor.skip_to_predecessor(100) == Entry { index: 3, value: 95 }
+}
+
 test "one cursor finds the predecessors on both sides of every value" {
   values = values_of(every_texture())
   sequence = Sequence.of(values)
