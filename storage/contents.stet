@@ -39,7 +39,6 @@ pub fn encoded_size(stored: Partitions) -> Int {
 
   var size = varint_size(u64(stored.headers.size))
   for number in 0..stored.headers.size {
-    invariant size <= 10 + 21 * number
     invariant size
       == leb128.encoding(stored.headers.size).size
         + descriptions_of(stored)[..number].flat_map(description_bytes).size

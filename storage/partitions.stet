@@ -369,7 +369,6 @@ pub fn Partitions.trim(edit self, expects_more: Bool) {
   spec before = @bits
   @headers.shrink_to_fit()
   @bits.trim(expects_more)
-  proof bit_string.same_bits_have_same_bytes(@bits, before)
   prove every partition in @opened { partition.is_in(@bits) } by {
     later_bits_leave_it_alone(partition, before, @bits)
   }
