@@ -10,7 +10,7 @@ stet new . tool empty
 stet add "$package" local/rising
 rm -f src/*.tests
 cat > src/main.stet <<'STET'
-import local/rising { Sequence }
+import local/rising { Builder, Sequence }
 
 fn read_back(values: [Int], index: Int) -> Int? {
   claim if succeeds { result == values.get(index) }
@@ -48,10 +48,19 @@ fn appended(bytes: [u8], value: Int) -> Sequence {
   builder.finish()
 }
 
+fn streamed(first: Int, second: Int) -> Sequence {
+  claim if succeeds { result.spare_bytes() == 0 }
+
+  var builder = Builder.new()
+  builder.push(first)
+  builder.push(second)
+  builder.finish()
+}
+
 fn main() {
   Console.print("{read_back([1, 5], 1) else 0} {first_from([1, 5], 2) else 0}")
   Console.print("{record_start([1, 5], 9, 2) else 0}")
-  Console.print("{appended(Sequence.of([1, 5]).save(), 9).size()}")
+  Console.print("{appended(Sequence.of([1, 5]).save(), 9).size()} {streamed(1, 5).size()}")
 }
 STET
 stet prove --thorough
