@@ -125,32 +125,32 @@ apart, which take 153 MB, or 150 MB when they're saved.
 | While | The peak is about | Example |
 |-|-|-:|
 | Building or carrying on | Twice the finished sequence, plus up to 128 KB for each open builder | 307 MB |
-| Saving | The sequence and the bytes that are returned, so at most twice the sequence | 304 MB |
-| Loading | The bytes that are given and twice the sequence, so three times the sequence | 461 MB |
+| Saving | The sequence and the bytes that are returned, so at most twice | 307 MB |
+| Loading | The bytes that are given and twice the sequence, so at most three times | 461 MB |
 
 A builder keeps its latest values unpacked, at 8 bytes each, in room that doubles as it's needed. That
 reaches 128 KB (131,072 bytes) after 8,192 values, and is kept until `finish`, however well they pack.
 So 5,000 open builders with 20,000 values each take about 660 MB, even if their finished sequences
 come to 0.4 MB.
 
-The times below are from bench/main.stet, with 10 million values on one core of a Xeon server. The bits include
-headers, and the rest are nanoseconds for each value or call. `get` and the searches are at random
-places, and each skip's target is about 20 values after the last. A plain list takes 64 bits a value,
-and about 110 ns for a binary search.
+The next table is from bench/main.stet, with 10 million values on one core of a Xeon server. The bits
+include headers, and the rest are nanoseconds for each value or call. `get` and the searches are at
+random places, and each skip's target is about 20 values after the last. A plain list takes 64 bits a
+value, and about 110 ns for a binary search.
 
 | Gaps | Bits | Build | `get` | `successor` | `predecessor` | `next` | `skip_to` | `skip_to_predecessor` | `save` | `load` |
 |-|-:|-:|-:|-:|-:|-:|-:|-:|-:|-:|
-| All 1 | 0.0 | 7 | 5 | 5 | 7 | 1.5 | 3 | 4.5 | 0.0 | 0.0 |
-| 1 to 3 | 2.3 | 11 | 60 | 50 | 55 | 2.6 | 14 | 17 | 0.15 | 8 |
-| 0 to 2,000 | 12.3 | 12 | 85 | 115 | 150 | 5.3 | 51 | 55 | 0.8 | 10 |
-| Dense clusters, far apart | 3.1 | 12 | 80 | 65 | 80 | 2.7 | 16 | 19 | 0.15 | 9 |
-| Of every scale up to 2^23 | 20.6 | 51 | 95 | 190 | 230 | 5.3 | 76 | 77 | 1.6 | 12 |
-| About 3,000 copies of each value | 1.4 | 13 | 55 | 35 | 45 | 5.1 | 2 | 10 | 0.1 | 8 |
+| All 1 | 0.0 | 7.5 | 5 | 5 | 7 | 1.5 | 3 | 4.5 | 0.0 | 0.0 |
+| 1 to 3 | 2.3 | 12 | 60 | 50 | 55 | 2.6 | 14 | 17 | 0.07 | 8 |
+| 0 to 2,000 | 12.3 | 13 | 85 | 115 | 150 | 5.3 | 51 | 55 | 0.5 | 10 |
+| Dense clusters, far apart | 3.1 | 13 | 80 | 65 | 80 | 2.7 | 16 | 19 | 0.1 | 9 |
+| Of every scale up to 2^23 | 20.6 | 58 | 95 | 190 | 230 | 5.3 | 76 | 77 | 0.9 | 12 |
+| About 3,000 copies of each value | 1.4 | 14 | 55 | 35 | 45 | 5.1 | 2 | 10 | 0.04 | 8 |
 
 Saved bytes are never more than `size_in_bytes()`, and up to three values between 0 and a million take
-at most 32. Saving copies the bits once. Loading trusts none of them, so it unpacks each partition and packs
-it again. Neither walks through a run, which takes the same time however long it is. A list of three
-values saves in about 50 ns, and loads in about 240.
+at most 32. Saving copies the bits once. Loading trusts none of them, so it unpacks each partition and
+packs it again. Neither walks through a run, which takes the same time however long it is. A list of
+three values saves in about 35 ns, and loads in about 240.
 
 Carrying on unpacks the last 11,264 values at most, so that they can be cut again with those that
 follow. That's what keeps a sequence small as it grows. With evenly spread values, carrying on and
