@@ -1,5 +1,5 @@
 import codec
-import /tests/samples { wrap }
+import /tests/helpers { wrap }
 
 // The checksum is from zlib.
 test "a frame, worked by hand" {

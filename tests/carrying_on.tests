@@ -1,18 +1,13 @@
 import random
 import rising { Decrease, Entry, PartitionInfo, Sequence }
 import sim
-import ./samples { Stretch, Texture, bursts, every_texture, slopes, values_of }
-
-fn carried_on(take sequence: Sequence, values: [Int]) -> Sequence {
-  var builder = sequence.into_builder()
-  for value in values { builder.push(value) }
-  builder.finish()
-}
+import ./helpers { carried_on }
+import ./samples { Stretch, Texture, bursts, every_texture, record_offsets, slopes, values_of }
 
 fn reloaded(sequence: Sequence) -> Sequence { Sequence.load(sequence.save()) }
 
 test "a loaded sequence carries on where it ended" {
-  var builder = reloaded(Sequence.of([0, 40, 40, 95, 4096])).into_builder()
+  var builder = reloaded(Sequence.of(record_offsets)).into_builder()
   expect builder.size() == 5 and builder.last == 4096
   expect builder.push(4095) fails Decrease { position: 5, previous: 4096, value: 4095 }
   builder.push(4096)

@@ -1,7 +1,7 @@
 import random
 import rising { Entry, Sequence }
-import ./samples { Stretch, every_texture, values_of }
-import ./searching { plain_predecessor }
+import ./models { plain_predecessor }
+import ./samples { Stretch, every_texture, record_offsets, values_of }
 
 test "a cursor reads, skips and stays" {
   sequence = Sequence.of([3, 3, 8, 8, 8, 20])
@@ -32,10 +32,8 @@ test "a cursor that's past the end stays there" {
   expect cursor.is_done() and cursor.index == sequence.size()
 }
 
-const offsets: List<Int> = [0, 40, 40, 95, 4096]
-
 test "one cursor finds the record of each hit, and reads on from the last" {
-  sequence = Sequence.of(offsets)
+  sequence = Sequence.of(record_offsets)
   var cursor = sequence.cursor()
   expect cursor.skip_to_predecessor(10) == Entry { index: 0, value: 0 }
   expect cursor.skip_to_predecessor(50) == Entry { index: 2, value: 40 }
@@ -45,7 +43,7 @@ test "one cursor finds the record of each hit, and reads on from the last" {
 }
 
 test "a skip to a predecessor stays if there's none, and never goes past the last value" {
-  sequence = Sequence.of(offsets)
+  sequence = Sequence.of(record_offsets)
   var cursor = sequence.cursor()
   expect cursor.skip_to_predecessor(-1) is none and cursor.index == 0
   expect cursor.skip_to_predecessor(each(5000, Int.max_value())) == Entry { index: 4, value: 4096 }
@@ -66,7 +64,7 @@ test "a skip to a predecessor lands on its last copy, partitions away" {
 }
 
 test "a predecessor that the cursor has passed is returned, and doesn't take it back" {
-  sequence = Sequence.of(offsets)
+  sequence = Sequence.of(record_offsets)
   var cursor = sequence.cursor()
   _ = cursor.skip_to_predecessor(50)
   expect cursor.next() == 40
@@ -81,7 +79,7 @@ test "a predecessor that the cursor has passed is returned, and doesn't take it 
 }
 
 test "a second hit in a record that's been read gives it again, and later hits still move on" {
-  sequence = Sequence.of(offsets)
+  sequence = Sequence.of(record_offsets)
   var cursor = sequence.cursor()
   expect cursor.skip_to_predecessor(50) == Entry { index: 2, value: 40 } and cursor.next() == 40
   expect cursor.skip_to_predecessor(60) == Entry { index: 2, value: 40 } and cursor.index == 3

@@ -5,8 +5,9 @@ import leb128
 import rising { Decrease, Entry, Sequence }
 import sim
 import /storage/frame
-import ./samples { Stretch, Texture, values_of, wrap }
-import ./sizes { expect_layout_is_smallest }
+import ./helpers { wrap }
+import ./models { expect_layout_is_smallest }
+import ./samples { Stretch, Texture, record_offsets, values_of }
 
 const run: u8 = 0
 const bitmap: u8 = 1
@@ -55,7 +56,7 @@ fn expect_refused_or_sound(bytes: [u8]) {
 }
 
 test "any one byte that's changed, with the checksums put right, is refused or sound" {
-  bytes = Sequence.of([0, 40, 40, 95, 4096]).save()
+  bytes = Sequence.of(record_offsets).save()
   for at in 0..bytes.size {
     for byte in 0..256 {
       var changed = copy bytes

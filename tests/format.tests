@@ -3,7 +3,8 @@
 
 import codec
 import rising { Sequence }
-import ./samples { backoff, retry_times }
+import ./helpers { bits_with_headers, carried_on }
+import ./samples { backoff, record_offsets, retry_times }
 
 data Sample { values: List<Int>, hex: Text }
 
@@ -11,7 +12,7 @@ fn version_1_samples() -> List<Sample> {
   [
     Sample { values: [], hex: "8952530101000000000001002cef8036" },
     Sample {
-      values: [0, 40, 40, 95, 4096],
+      values: record_offsets,
       hex: "895253010c00000000000c010b05000050a0f802e0010218fbc69c",
     },
     Sample {
@@ -51,9 +52,6 @@ test "what was saved with other cuts keeps them, and can be carried on" {
   sequence = Sequence.load(saved_backoff)
   expect sequence.cursor().list() == values and sequence.save() == saved_backoff
   expect sequence.layout().size == 418
-  expect sequence.layout().sum(partition => partition.bits + 8 * 32) == 407_587
-
-  var builder = sequence.into_builder()
-  builder.push(334_180_402)
-  expect builder.finish().cursor().list() == values + [334_180_402]
+  expect bits_with_headers(sequence) == 407_587
+  expect carried_on(sequence, [334_180_402]).cursor().list() == values + [334_180_402]
 }

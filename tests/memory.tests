@@ -2,6 +2,7 @@
 
 import rising { Builder, Sequence }
 import sim
+import ./helpers { carried_on }
 import ./samples { Stretch, Texture, bursts, every_texture, values_of }
 
 // A copy allocates just what the original holds, with no spare room.
@@ -26,9 +27,8 @@ test "a sequence that's carried on reports its spare room, which is at most 1% a
   values = values_of(List.filled(40, Stretch { texture: each(Texture.all), length: 1500 }))
   var sequence = Sequence.of(values[..50_000])
   for step in [0, 1, 1, 30, 300, 1, 9000, 0] {
-    var builder = sequence.into_builder()
-    for value in values[builder.size()..][..step] { builder.push(value) }
-    sequence = builder.finish()
+    added = values[sequence.size()..][..step]
+    sequence = carried_on(sequence, added)
     expect sequence.size_in_bytes() == heap_bytes(sequence)
 
     loaded = Sequence.load(sequence.save())

@@ -1,7 +1,9 @@
-// Makes rising values for the tests, from stretches of different densities, and frames.
+// Makes rising values for the tests, from stretches of different densities.
 
 import random
-import /storage/frame
+
+// Where five records start, as in the README and FORMAT.md. The second record is empty.
+pub const record_offsets: List<Int> = [0, 40, 40, 95, 4096]
 
 pub type Texture =
   | run
@@ -154,11 +156,4 @@ pub fn every_texture() -> List<Stretch> {
   }
 
   stretches
-}
-
-pub fn wrap(contents: [u8]) -> List<u8> {
-  var bytes = frame.start(contents.size)
-  bytes.extend(contents)
-  frame.finish(edit bytes)
-  bytes
 }

@@ -1,6 +1,6 @@
 import rising { Entry, Sequence }
 import sim
-import ./samples { Stretch, bursts, every_texture, values_of }
+import ./samples { Stretch, bursts, every_texture, record_offsets, values_of }
 
 type UpToAMillion = Int where 0 <= it <= 1_000_000
 
@@ -22,8 +22,6 @@ test "up to three values between 0 and a million take at most 32 bytes" (
   for count in 0..=3 { expect Sequence.of(values[..count]).save().size <= 32 }
 }
 
-const few: List<Int> = [0, 40, 40, 95, 4096]
-
 fn expect_loads_back(values: [Int]) {
   original = Sequence.of(values)
   bytes = original.save()
@@ -33,10 +31,10 @@ fn expect_loads_back(values: [Int]) {
 }
 
 test "a loaded sequence can be read and searched" {
-  sequence = Sequence.load(Sequence.of(few).save())
+  sequence = Sequence.load(Sequence.of(record_offsets).save())
   expect sequence.size() == 5 and sequence.get(3) == 95
   expect sequence.successor(1) == Entry { index: 1, value: 40 } and sequence.successor(4097) is none
-  expect_loads_back(few)
+  expect_loads_back(record_offsets)
 }
 
 test "any Ints load back" (numbers: List<Int>) { expect_loads_back(numbers.sorted()) }
@@ -92,12 +90,13 @@ test "the bytes around a sequence don't matter" (
 }
 
 test "a load allocates nothing for the bytes around a sequence" {
-  bytes = List.filled(100_000, u8(1)) + Sequence.of(few).save() + List.filled(100_000, u8(1))
+  bytes =
+    List.filled(100_000, u8(1)) + Sequence.of(record_offsets).save() + List.filled(100_000, u8(1))
   expect sim.bytes_allocated(() => { _ = Sequence.load_at(bytes, 100_000) }) < 1000
 }
 
 test "every proper prefix is cut short" {
-  bytes = Sequence.of(few).save()
+  bytes = Sequence.of(record_offsets).save()
   for size in 0..bytes.size {
     expect Sequence.load(bytes[..size]) fails :cut_short
     expect Sequence.load_at(bytes[..size], 0) fails :cut_short
@@ -105,7 +104,7 @@ test "every proper prefix is cut short" {
 }
 
 test "a sequence with any one byte changed is refused" {
-  bytes = Sequence.of(few).save()
+  bytes = Sequence.of(record_offsets).save()
   for at in 0..bytes.size {
     for flipped in 1..256 {
       var changed = copy bytes

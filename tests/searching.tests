@@ -1,15 +1,6 @@
 import rising { Builder, Entry, Sequence }
-import ./samples { Stretch, every_texture, values_of }
-
-fn plain_successor(values: [Int], target: Int) -> Entry? {
-  index = values.partition_point(value => value < target)
-  Entry { index, value: try values.get(index) }
-}
-
-pub fn plain_predecessor(values: [Int], target: Int) -> Entry? {
-  index = try Size.of(values.partition_point(value => value <= target) - 1)
-  Entry { index, value: values[index] }
-}
+import ./models { plain_predecessor, plain_successor }
+import ./samples { Stretch, every_texture, record_offsets, values_of }
 
 // Searches for each value, for the numbers next to it, and for the middle of each gap.
 fn expect_searches_agree(values: [Int]) {
@@ -44,7 +35,7 @@ test "a value that's repeated through many partitions is found at its first inde
 }
 
 test "the predecessor is the last value at or below its target" {
-  sequence = Sequence.of([0, 40, 40, 95, 4096])
+  sequence = Sequence.of(record_offsets)
   expect sequence.predecessor(39) == Entry { index: 0, value: 0 }
   expect sequence.predecessor(40) == Entry { index: 2, value: 40 }
   expect sequence.predecessor(94) == Entry { index: 2, value: 40 }

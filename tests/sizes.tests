@@ -1,32 +1,9 @@
-import rising { Form, PartitionInfo, Sequence }
+import rising { PartitionInfo, Sequence }
+import ./helpers { bits_with_headers }
+import ./models { expect_layout_is_smallest, plain_bits }
 import ./samples { Stretch, Texture, backoff, every_texture, retry_times, values_of }
 
-// Works out a form's size from the values alone, or none if the form can't hold them.
-fn plain_bits(form: Form, values: [Int]) -> i128? {
-  span = i128(values[values.size - 1]) - values[0]
-  is_distinct = every i in 1..values.size { values[i - 1] != values[i] }
-  match form {
-    :run => if is_distinct and span + 1 == values.size { 0 } else { none }
-    :bitmap => if is_distinct { span + 1 } else { none }
-    :elias_fano(width) => i128(values.size * (Int(width) + 1)) + i128(u64(span) >> width)
-  }
-}
-
 fn expect_smallest_forms(values: [Int]) { expect_layout_is_smallest(Sequence.of(values), values) }
-
-pub fn expect_layout_is_smallest(sequence: Sequence, values: [Int]) {
-  forms = [Form.run, Form.bitmap] + List.filled_by(64, width => Form.elias_fano(u8(width)))
-  var start = 0
-  for partition in sequence.layout() {
-    expect partition.start == start
-    held = values[start..start + partition.count]
-    expect plain_bits(partition.form, held) == i128(partition.bits)
-    expect forms.filter_map(form => plain_bits(form, held)).min() == i128(partition.bits)
-    start += partition.count
-  }
-
-  expect start == values.size
-}
 
 test "each partition of any Ints has the smallest form that holds it" (numbers: List<Int>) {
   expect_smallest_forms(numbers.sorted())
@@ -71,15 +48,11 @@ test "a long stretch takes within half a bit of its form's bound, with all its h
   expect F64(8 * sequence.size_in_bytes()) / F64(sequence.size()) <= bound + 0.5
 }
 
-fn bits_with_headers(values: [Int]) -> Int {
-  Sequence.of(values).layout().sum(partition => partition.bits + 8 * 32)
-}
-
 // Each burst has the same offsets, and starts `spacing` after the start of the one before.
 fn expect_bursts_stay_small(offsets: [Int], spacing: Int) {
   count = offsets.size
   values = List.filled_by(200 * count, i => i / count * spacing + offsets[i % count])
-  expect bits_with_headers(values) <= 200 * bits_with_headers(offsets)
+  expect bits_with_headers(Sequence.of(values)) <= 200 * bits_with_headers(Sequence.of(offsets))
 }
 
 test "bursts in which each value comes twice take no more room together than apart" {
@@ -103,9 +76,9 @@ test "dense stretches that meet at a repeat take no more room together than apar
 fn expect_retries_stay_small(waits: [Int], count: Int, last: Int, most_bits: Int) {
   values = retry_times(waits)
   expect values.size == count and values.first() == 2 and values.last() == last
-  expect bits_with_headers(values) <= most_bits
 
   sequence = Sequence.of(values)
+  expect bits_with_headers(sequence) <= most_bits
   for index, value in values { expect sequence.get(index) == value }
 }
 
