@@ -66,24 +66,18 @@ test "a skip to a predecessor lands on its last copy, partitions away" {
 test "a predecessor that the cursor has passed is returned, and doesn't take it back" {
   sequence = Sequence.of(record_offsets)
   var cursor = sequence.cursor()
-  _ = cursor.skip_to_predecessor(50)
-  expect cursor.next() == 40
+  expect cursor.skip_to_predecessor(50) == Entry { index: 2, value: 40 } and cursor.next() == 40
 
   // One hit is in the record that was just read, and the others are out of order.
-  expect cursor.skip_to_predecessor(60) == Entry { index: 2, value: 40 }
+  expect cursor.skip_to_predecessor(60) == Entry { index: 2, value: 40 } and cursor.index == 3
   expect cursor.skip_to_predecessor(10) == Entry { index: 0, value: 0 }
   expect cursor.skip_to_predecessor(-1) is none
-  expect cursor.next() == 95 and cursor.next() == 4096
+  expect cursor.peek() == Entry { index: 3, value: 95 }
 
-  expect cursor.skip_to_predecessor(5000) == Entry { index: 4, value: 4096 } and cursor.is_done()
-}
-
-test "a second hit in a record that's been read gives it again, and later hits still move on" {
-  sequence = Sequence.of(record_offsets)
-  var cursor = sequence.cursor()
-  expect cursor.skip_to_predecessor(50) == Entry { index: 2, value: 40 } and cursor.next() == 40
-  expect cursor.skip_to_predecessor(60) == Entry { index: 2, value: 40 } and cursor.index == 3
+  // Later hits and reads go on from there.
   expect cursor.skip_to_predecessor(100) == Entry { index: 3, value: 95 }
+  expect cursor.next() == 95 and cursor.next() == 4096
+  expect cursor.skip_to_predecessor(5000) == Entry { index: 4, value: 4096 } and cursor.is_done()
 }
 
 test "one cursor finds the predecessors on both sides of every value" {
