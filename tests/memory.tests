@@ -37,6 +37,23 @@ test "a sequence that's carried on reports its spare room, which is at most 1% a
   }
 }
 
+fn cost_of_carrying_on(take sequence: Sequence, values: [Int]) -> Int {
+  sim.bytes_allocated(() => {
+    _ = carried_on(replace(edit sequence, Sequence.of([])), values)
+  })
+}
+
+// Growing into room that's already there asks the heap for nothing. So if a sequence had any that
+// it didn't report, it would be cheaper to add to than its copy, which has none.
+test "a finished sequence keeps no spare room for more headers or bits" {
+  values = values_of(every_texture())
+  sequence = Sequence.of(values)
+  last = values[values.size - 1]
+  more = List.filled_by(3000, i => last + 1000 * i)
+  cost_for_copy = cost_of_carrying_on(copy sequence, more)
+  expect cost_of_carrying_on(sequence, more) == cost_for_copy
+}
+
 test "a builder never holds more than 128 KB beyond the sequence so far" {
   gap = each(1, 2, 1000)
   var builder = Builder.new()
