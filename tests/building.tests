@@ -37,6 +37,16 @@ test "the first decrease is refused with its position" {
     == "the value at position 3 is 4, which is below the 5 before it"
 }
 
+test "a refusal's position counts only the values that were accepted" {
+  var builder = Builder.new()
+  builder.push(5)
+  expect builder.push(3) fails Decrease { position: 1, previous: 5, value: 3 }
+  expect builder.push(4) fails Decrease { position: 1, previous: 5, value: 4 }
+  builder.push(5)
+  expect builder.push(4) fails Decrease { position: 2, previous: 5, value: 4 }
+  expect_holds(builder.finish(), [5, 5])
+}
+
 test "a decrease is refused anywhere in a stream, and leaves no trace" {
   values = List.filled_by(40_000, i => 3 * i)
   var builder = Builder.new()

@@ -18,6 +18,13 @@ test "a loaded sequence carries on where it ended" {
   expect sequence.successor(4096) == Entry { index: 4, value: 4096 }
 }
 
+test "a sequence that's used again after carrying on hasn't changed" {
+  first = Sequence.of(record_offsets)
+  longer = carried_on(first, [5000])
+  expect first.size() == 5 and first.successor(4097) is none
+  expect longer.size() == 6 and longer.get(5) == 5000
+}
+
 test "an empty sequence carries on with any value" {
   expect carried_on(reloaded(Sequence.of([])), [Int.min_value()]).get(0) == Int.min_value()
 }

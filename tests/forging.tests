@@ -1,11 +1,14 @@
 // Loads bytes whose size and checksums are right, but which no sequence was saved as.
 
+import codec
 import crc
 import leb128
 import rising { Decrease, Entry, Sequence }
+import runtime
 import sim
+import tasks
 import /storage/frame
-import ./helpers { wrap }
+import ./helpers { carried_on, wrap }
 import ./models { expect_layout_is_smallest }
 import ./samples { Stretch, Texture, record_offsets, values_of }
 
@@ -135,6 +138,19 @@ test "a run can be carried on to 2^56 values without being walked through" {
   expect builder.push(0) fails Decrease { position, .. } and position == most - 1
   builder.push(most - 1)
   expect builder.finish().into_builder().finish().save() == forged([(run, most, 0)])
+}
+
+test "carrying on beyond 2^56 values panics" {
+  most = 1 << 56
+  bytes = forged([(run, most, 0)])
+  expect codec.hex(bytes) == "895253010c00000000000c0100808080808080808001004d42e10e"
+  full = Sequence.load(bytes)
+  expect full.size() == most and full.get(0) == 0 and full.get(most - 1) == most - 1
+
+  sim.allow_panics(1)
+  expect tasks.isolated(() => carried_on(full, [most]).size()) fails tasks.StopReport { .. }
+  expect runtime.last_stop()?.message
+    == `a sequence can't hold {count} values, which is more than 2^56`
 }
 
 test "a form that isn't the smallest is damage" {

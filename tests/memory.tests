@@ -37,6 +37,16 @@ test "a sequence that's carried on reports its spare room, which is at most 1% a
   }
 }
 
+test "carrying on leaves spare room even if nothing is added, and loading leaves none" {
+  built = Sequence.of(List.filled_by(100_000, i => 1000 * i))
+  carried = carried_on(built, [])
+  expect built.size_in_bytes() == 153_328 and carried.size_in_bytes() == 154_488
+
+  bytes = carried.save()
+  expect bytes.size == 150_088 and bytes == built.save()
+  expect Sequence.load(bytes).size_in_bytes() == 153_328
+}
+
 fn cost_of_carrying_on(take sequence: Sequence, values: [Int]) -> Int {
   sim.bytes_allocated(() => {
     _ = carried_on(replace(edit sequence, Sequence.of([])), values)

@@ -112,13 +112,17 @@ fn widening_gaps(first: Int, edit rng: random.Rng) -> List<Int> {
   gaps
 }
 
+pub fn running_totals(gaps: [Int]) -> List<Int> {
+  var total = 0
+  gaps.map(gap => {
+    total += gap
+    total
+  })
+}
+
 // The times of retries: 130 gaps of 2 and then the waits, all 200 times over.
 pub fn retry_times(waits: [Int]) -> List<Int> {
-  var time = 0
-  (List.filled(130, 2) + waits).repeat(200).map(gap => {
-    time += gap
-    time
-  })
+  running_totals((List.filled(130, 2) + waits).repeat(200))
 }
 
 // These are floor(2 * 1.9^i).

@@ -115,6 +115,28 @@ test "a sequence with any one byte changed is refused" {
   }
 }
 
+test "a load gives the first reason that it finds" {
+  bytes = Sequence.of(record_offsets).save() + [0]
+  expect bytes.size == 28
+  expect Sequence.load(bytes) fails :left_over(1)
+
+  var bad_contents = copy bytes
+  bad_contents[15] ^= 1
+  expect Sequence.load(bad_contents) fails :damaged
+  expect Sequence.load(bad_contents[..20]) fails :cut_short
+
+  var bad_size_check = copy bytes
+  bad_size_check[10] ^= 1
+  expect Sequence.load(bad_size_check[..11]) fails :damaged
+  expect Sequence.load(bad_size_check[..10]) fails :cut_short
+}
+
+test "an offset may be at the end of the bytes, but not beyond it" {
+  expect Sequence.load_at("hello", 4) fails :not_a_sequence
+  expect Sequence.load_at("hello", 5) fails :cut_short
+  expect Sequence.load_at("hello", 6) fails :bad_offset(6)
+}
+
 test "text isn't a saved sequence" {
   expect Sequence.load("hello, this is not a sequence of any kind") fails :not_a_sequence
   expect Sequence.load("h") fails :not_a_sequence

@@ -1,7 +1,10 @@
+import codec
 import rising { PartitionInfo, Sequence }
 import ./helpers { bits_with_headers }
 import ./models { expect_layout_is_smallest, plain_bits }
-import ./samples { Stretch, Texture, backoff, every_texture, retry_times, values_of }
+import ./samples {
+  Stretch, Texture, backoff, every_texture, retry_times, running_totals, values_of,
+}
 
 fn expect_smallest_forms(values: [Int]) { expect_layout_is_smallest(Sequence.of(values), values) }
 
@@ -92,4 +95,55 @@ test "gaps that widen gradually and then narrow at once stay small" {
 
 test "gaps that double stay small" {
   expect_retries_stay_small(List.filled_by(20, i => 2 << i), 30_000, 419_482_000, 236_094)
+}
+
+// Enough to show that a cut has moved, since the saved bytes end with a checksum of them all.
+data Summary { partitions: Int, bits: Int, reported: Int, saved: Int, checksum: Text }
+
+fn summary_of(values: [Int]) -> Summary {
+  sequence = Sequence.of(values)
+  bytes = sequence.save()
+  Summary {
+    partitions: sequence.layout().size,
+    bits: sequence.layout().sum(partition => partition.bits),
+    reported: sequence.size_in_bytes(),
+    saved: bytes.size,
+    checksum: codec.hex(bytes.last_items(4)),
+  }
+}
+
+test "stretches of 300 lengths, with jumps between them, get their known cuts" {
+  var gaps = List<Int>()
+  for k in 1..=300 {
+    gaps.grow_by(k, k % 4)
+    gaps.push(1 << (k % 40))
+  }
+
+  values = running_totals(gaps)
+  expect values.size == 45_450 and values.first() == 1 and values.last() == 7_696_583_559_225
+  expect summary_of(values) == Summary {
+    partitions: 250,
+    bits: 73_282,
+    reported: 18_808,
+    saved: 11_496,
+    checksum: "29bbd03b",
+  }
+}
+
+test "stretches of 100 lengths, with slopes between them, get their known cuts" {
+  var gaps = List<Int>()
+  for k in 1..=100 {
+    gaps.grow_by(10 + k, 2)
+    for i in 1..=40 { gaps.push(1 << (i / (1 + k % 3))) }
+  }
+
+  values = running_totals(gaps)
+  expect values.size == 10_050 and values.first() == 2 and values.last() == 72_567_875_751_448
+  expect summary_of(values) == Summary {
+    partitions: 202,
+    bits: 85_922,
+    reported: 18_400,
+    saved: 12_564,
+    checksum: "f06e3e41",
+  }
 }
