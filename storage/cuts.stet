@@ -18,21 +18,32 @@ const neighbors = 8
 // its values this many bits. So the gaps at its ends are that much wider than those inside it.
 const short_stretch_saving = 8 * header_bytes / neighbors
 
-// Erratic gaps can make many positions look like edges, and the search slow. So only this many of
-// the nearest candidates are all tried as a partition's start. Further back, only those on the grid
-// are, and the one that was best for the candidate before.
-const near_candidates = 24
-
 // Each gap on a slope is like its neighbors, so slopes are found by comparing blocks of this many.
 const block_size = 16
 
-// Trying every start for each candidate on a slope could double the time of a build. So it only
-// gets this many of the nearest, and the one that was best for the candidate before.
-const near_slope_candidates = 3
+// Gaps have to grow by more than this factor to make a slope. Blocks of evenly random gaps can be
+// two or three times as wide as each other just by chance, and a cut between them would save
+// nothing.
+const slope_growth = 4
+
+// Why a place is a candidate, which decides what's tried as the start of a partition that ends
+// there. Every kind tries the start that was best for the candidate before. It also tries:
+//
+//   near          this many of the candidates just before it
+//   near_slopes   but of those on slopes, only the ones that are this near
+//   goes_far      and if this is true, all the earlier ones on the grid
+//
+// The limits only save time. Erratic gaps can make many places look like edges, and a long search
+// for each candidate on a slope could double the time of a build.
+table Kind | near: Int | near_slopes: Int | goes_far: Bool {
+  grid     | 24        | 3                | true
+  edge     | 24        | 24               | true
+  slope    | 3         | 3                | false
+}
 
 // A place where a cut could go, which is just before `values[at]`. The values from `distinct_from`
 // up to there have no repeats. `grid_before` numbers the last earlier candidate that's on the grid.
-data Candidate { at: Size, distinct_from: Size, grid_before: Size, is_on_slope: Bool = false }
+data Candidate { at: Size, distinct_from: Size, grid_before: Size, kind: Kind }
 
 // The cheapest way to encode all the values before a candidate. It's given by the candidate at
 // which its last partition starts.
@@ -104,9 +115,9 @@ fn find_candidates(values: [Int]) -> List<Candidate> {
   claim are_candidates(result) and result.last()?.at == values.size
   claim every i in 1..result.size { result[i].grid_before < i }
 
-  var is_on_slope = List.filled(values.size, false)
-  mark_slopes(values, :forward, edit is_on_slope)
-  mark_slopes(values, :backward, edit is_on_slope)
+  var slope_marks = List.filled(values.size, false)
+  mark_slopes(values, :forward, edit slope_marks)
+  mark_slopes(values, :backward, edit slope_marks)
 
   var candidates = List<Candidate>(), distinct_from: Size = 0, grid_before: Size = 0
   for at, value in values {
@@ -116,18 +127,19 @@ fn find_candidates(values: [Int]) -> List<Candidate> {
     }
 
     if at % grid_spacing == 0 {
-      candidates.push(Candidate { at, distinct_from, grid_before })
+      candidates.push(Candidate { at, distinct_from, grid_before, kind: :grid })
       grid_before = candidates.size - 1
     } else if is_edge(values, at) {
-      candidates.push(Candidate { at, distinct_from, grid_before })
-    } else if is_on_slope[at] {
-      candidates.push(Candidate { at, distinct_from, grid_before, is_on_slope: true })
+      candidates.push(Candidate { at, distinct_from, grid_before, kind: :edge })
+    } else if slope_marks[at] {
+      candidates.push(Candidate { at, distinct_from, grid_before, kind: :slope })
     }
 
     if at > 0 and value == values[at - 1] { distinct_from = at }
   }
 
-  candidates.push(Candidate { at: values.size, distinct_from, grid_before })
+  kind: Kind = if values.size % grid_spacing == 0 { :grid } else { :edge }
+  candidates.push(Candidate { at: values.size, distinct_from, grid_before, kind })
   candidates
 }
 
@@ -166,8 +178,8 @@ inline fn are_distinct(values: [Int]) -> Bool {
 
 // Marks where the gaps have grown much wider than they were. Gaps that narrow are found by reading
 // the values backward.
-inline fn mark_slopes(values: [Int], direction: Direction, edit is_on_slope: [Bool]) {
-  proved require is_on_slope.size == values.size
+inline fn mark_slopes(values: [Int], direction: Direction, edit marks: [Bool]) {
+  proved require marks.size == values.size
 
   // `narrowest` is the least span of a block since the last mark. The first mark has none before it
   // to keep away from.
@@ -178,7 +190,7 @@ inline fn mark_slopes(values: [Int], direction: Direction, edit is_on_slope: [Bo
 
     // A cut has to pay for a header, so the gentler a slope is, the further apart its marks are.
     rise = span.bit_width() - narrowest.bit_width()
-    if span / 4 > narrowest and rise * (end - marked) >= 8 * header_bytes {
+    if span / slope_growth > narrowest and rise * (end - marked) >= 8 * header_bytes {
       // The best cut is about where a gap is wider than eight of the narrow ones, which may have
       // happened in the block before.
       limit = narrowest / (block_size / 8)
@@ -186,7 +198,7 @@ inline fn mark_slopes(values: [Int], direction: Direction, edit is_on_slope: [Bo
       if block > 0 and direction.span(values, start - 1, start) > limit { marked -= block_size }
       while marked < end and direction.span(values, marked - 1, marked) <= limit { marked += 1 }
 
-      is_on_slope[if direction is :forward { marked } else { values.size - marked }] = true
+      marks[if direction is :forward { marked } else { values.size - marked }] = true
       narrowest = span
     }
 
@@ -218,9 +230,9 @@ inline fn cheapest_route(
   claim result.previous < routes.size
 
   var best = Route { bits: Int.max_value(), previous: routes.size - 1 }
-  last_start = routes[routes.size - 1].previous
+  last_best = routes[routes.size - 1].previous
   var previous = routes.size
-  while previous > 0 {
+  while next_start(candidates, routes.size, end.kind, last_best, previous) is some(next) {
     invariant if previous == routes.size {
       best.bits == Int.max_value()
     } else {
@@ -229,25 +241,10 @@ inline fn cheapest_route(
 
     decreases previous
 
-    previous = if end.is_on_slope and routes.size - previous >= near_slope_candidates {
-      if previous <= last_start { break }
-      last_start
-    } else if routes.size - previous < near_candidates {
-      previous - 1
-    } else if last_start < previous {
-      max(candidates[previous].grid_before, last_start)
-    } else {
-      candidates[previous].grid_before
-    }
-
+    previous = next
     route = routes[previous]
     start = candidates[previous].at
     if end.at - start > max_count { break }
-
-    // To save time, an end on the grid passes over the slopes that haven't paid off by now.
-    is_on_slope = candidates[previous].is_on_slope
-    is_far = routes.size - previous > near_slope_candidates
-    if is_on_slope and is_far and previous != last_start and end.at % grid_spacing == 0 { continue }
 
     span = distance(values[start], values[end.at - 1])
     shape = Shape { count: end.at - start, span, has_repeats: start < end.distinct_from }
@@ -255,8 +252,8 @@ inline fn cheapest_route(
     var bits = route.bits + encoding.bits
 
     // Starting further back would save one header at most, so it can't make up for more than that.
-    // That doesn't follow on a slope, whose route came from a shorter search.
-    if bits > best.bits and not is_on_slope { break }
+    // That only follows if this start's own route came from a search that went that far back.
+    if bits > best.bits and candidates[previous].kind.goes_far { break }
 
     // A run that carries on from another shares its header.
     is_run = encoding.form is :run
@@ -269,4 +266,36 @@ inline fn cheapest_route(
   }
 
   best
+}
+
+// Returns the next candidate before `tried` to try as a start, for the one numbered `end`. The
+// table of Kinds says which those are. `last_best` was the best start for the one before `end`.
+inline fn next_start(
+  candidates: [Candidate],
+  end: Size,
+  kind: Kind,
+  last_best: Size,
+  tried: Size,
+) -> Size? {
+  proved require tried <= end < candidates.size
+  proved require every i in 1..candidates.size { candidates[i].grid_before < i }
+  claim if result is some(start) { start < tried }
+
+  // The nearest is always tried, so every candidate gets a route.
+  claim if tried == end > 0 { result == end - 1 }
+
+  var start = tried
+  while start > max(end - kind.near, 0) {
+    start -= 1
+    is_near_enough = start >= end - kind.near_slopes or candidates[start].kind is not :slope
+    if is_near_enough or start == last_best { return start }
+  }
+
+  if start == 0 { return none }
+  if not kind.goes_far {
+    return if last_best < start { last_best } else { none }
+  }
+
+  on_grid = candidates[start].grid_before
+  if on_grid < last_best < start { last_best } else { on_grid }
 }

@@ -77,3 +77,35 @@ test "the cuts are never worse than cutting at fixed sizes" (stretches: [Stretch
 
   expect chosen_bits(values) <= fixed_bits
 }
+
+// Gives the rule for one start, where `next_start` jumps from each to the next.
+fn is_tried(start: Kind, end: Kind, back: Int) -> Bool {
+  match (start, end) {
+    (_, :slope) | (:slope, :grid) => back <= 3
+    (:grid, _) => true
+    else => back <= 24
+  }
+}
+
+test "each kind of end tries just its own starts, nearest first" (later: [Kind; 40]) {
+  var candidates = List<Candidate>(), grid_before: Size = 0
+  for at, kind in [Kind.grid] + later[..] {
+    candidates.push(Candidate { at, distinct_from: 0, grid_before, kind })
+    if kind is :grid { grid_before = at }
+  }
+
+  for end in 1..candidates.size {
+    kind = candidates[end].kind
+    for last_best in 0..end {
+      var tried: Size = end
+      for start in reverse 0..end {
+        if start == last_best or is_tried(candidates[start].kind, kind, end - start) {
+          expect next_start(candidates, end, kind, last_best, tried) == start
+          tried = start
+        }
+      }
+
+      expect next_start(candidates, end, kind, last_best, tried) is none
+    }
+  }
+}
