@@ -24,8 +24,8 @@ pub type Builder {
   pending: List<Int>,
   pub readonly last: Int?,
 
-  // A sequence that's been carried on is likely to be again, so `finish` leaves it room to grow.
-  is_carried_on: Bool = false,
+  // Whether `finish` leaves the sequence room to grow. storage/spare_room.stet says how much.
+  keeps_spare_room: Bool = false,
 }
   claim is_rising(@partitions.values + @pending) and @last == (@partitions.values + @pending).last()
   // However long the stream is, less than 128 KB of it is waiting to be encoded.
@@ -36,7 +36,7 @@ pub spec fn Builder.values(self) -> [Int] { @partitions.values + @pending }
 
 pub fn Builder.new() -> Builder {
   claim result.values() == [] and result.size() == 0 and result.last is none
-  claim not result.is_carried_on
+  claim not result.keeps_spare_room
 
   Builder { partitions: Partitions.new(), pending: [], last: none }
 }
@@ -60,7 +60,7 @@ pub fn Sequence.into_builder(take self) -> Builder {
   last = @get(@size() - 1)
   var encoded = take @partitions
   encoded.truncate(number, size)
-  Builder { partitions: encoded, pending, last, is_carried_on: true }
+  Builder { partitions: encoded, pending, last, keeps_spare_room: true }
 }
 
 // Returns how many partitions and values stay encoded when a sequence is carried on. The later cuts
@@ -111,7 +111,7 @@ pub fn Builder.push(edit self, value: Int) fails Decrease {
     @values() == (old self).values() + [value]
       and @size() == (old self).size() + 1
       and @last == value
-      and @is_carried_on == old @is_carried_on
+      and @keeps_spare_room == old @keeps_spare_room
   } else {
     identical(self, old self)
   }
@@ -130,12 +130,12 @@ pub fn Builder.push(edit self, value: Int) fails Decrease {
 pub fn Builder.finish(take self) -> Sequence {
   claim never panics except [partitions.too_many_values]
   claim result.values() == (old self).values() and result.size() == (old self).size()
-  claim old @is_carried_on or result.spare_bytes() == 0
+  claim old @keeps_spare_room or result.spare_bytes() == 0
 
   var encoded = take @partitions, pending = take @pending
   encode_all_but_last_partition(edit encoded, edit pending)
   if not pending.is_empty() { add_partition(edit encoded, pending) }
-  Sequence.from_partitions(encoded, expects_more: @is_carried_on)
+  Sequence.from_partitions(encoded, @keeps_spare_room)
 }
 
 // The last partition stays pending, since the values that come next may belong in it.

@@ -20,13 +20,14 @@ import ./storage/directory { Directory }
 import ./storage/forms { bits_for, is_rising, is_smallest, max_count }
 import ./storage/frame
 import ./storage/partitions { MarksAhead, Partition, Partitions, Spot, first_spot, no_partition }
+import ./storage/spare_room
 
 // Integers that never decrease. Make one with `Sequence.of` or a Builder, or load one that was
 // saved. It can't be changed.
 pub type Sequence { partitions: Partitions, by_start: Directory, by_first: Directory }
   claim @by_start.keys == @partitions.headers.map(header => Int(header.start))
   claim @by_first.keys == @partitions.headers.map(header => header.first)
-  claim 0 <= 800 * @partitions.bits.spare_bytes() <= @partitions.bits.size
+  claim spare_room.is_within_limit(@partitions.bits.spare_bytes(), @partitions.bits.size)
 
 // The values that were put in, for claims to use. They aren't kept as a list.
 pub spec fn Sequence.values(self) -> [Int] { @partitions.values }
@@ -62,7 +63,7 @@ pub fn Sequence.of(values: [Int]) -> Sequence fails Decrease {
 
   var builder = Builder.new()
   for position, value in values {
-    invariant builder.values() == values[..position] and not builder.is_carried_on
+    invariant builder.values() == values[..position] and not builder.keeps_spare_room
 
     builder.push(value)
   }
@@ -70,10 +71,10 @@ pub fn Sequence.of(values: [Int]) -> Sequence fails Decrease {
   builder.finish()
 }
 
-fn Sequence.from_partitions(take encoded: Partitions, expects_more: Bool) -> Sequence {
-  claim result.partitions.is_trimmed_from(old encoded, expects_more)
+fn Sequence.from_partitions(take encoded: Partitions, keeps_spare_room: Bool) -> Sequence {
+  claim result.partitions.is_trimmed_from(old encoded, keeps_spare_room)
 
-  encoded.trim(expects_more)
+  encoded.trim(keeps_spare_room)
   proof partitions.headers_rise(encoded)
   by_start = Directory.new(encoded.headers.map(header => header.start))
   by_first = Directory.new(encoded.headers.map(header => header.first))
@@ -190,7 +191,7 @@ pub fn Sequence.size_in_bytes(self) -> Int {
   spec bits = @layout().sum(partition => partition.bits)
   spec count = @layout().size
   claim bits + 8 * 32 * count <= 8 * (result - @spare_bytes()) <= bits + 8 * (40 * count + 64)
-    and 0 <= 100 * 8 * @spare_bytes() <= bits
+    and spare_room.is_within_limit(@spare_bytes(), bits)
   claim never panics
 
   proof partitions.bits_add_up(@partitions, count)

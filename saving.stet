@@ -62,7 +62,7 @@ pub fn Sequence.load_at(bytes: [u8], offset: Int) -> Loaded fails LoadError {
 
   inside = frame.unwrap(bytes[offset..])
   encoded = contents.decode(inside) else fail :damaged
-  sequence = Sequence.from_partitions(encoded, expects_more: false)
+  sequence = Sequence.from_partitions(encoded, keeps_spare_room: false)
   Loaded { sequence, end: offset + frame.overhead + inside.size }
 }
 

@@ -3,6 +3,7 @@
 part proofs/bit_string, proofs/words
 
 import masks
+import ./spare_room
 
 // How many bits a field has.
 pub type Width = u8 where it < 64
@@ -11,8 +12,13 @@ pub type Width = u8 where it < 64
 // position `size`, so a field can be read or written as two words with no test for the end. Any
 // words beyond that are spare room to grow into.
 pub type BitString { words: List<u64>, pub readonly size: Size }
-  claim @words.size >= @size / 64 + 2
+  claim @words.size >= fewest_words(@size)
   claim every at in @size..64 * @words.size { not bit_at(@words, at) }
+
+// The claims have the first of these and the code has the second, so that one checks the other.
+spec fn fewest_words(size: Int) -> Int { size / 64 + 2 }
+
+inline fn words_for(size: Size) -> Size { size / 64 + 2 }
 
 spec fn bit_at(words: [u64], at: Int) -> Bool {
   0 <= at < 64 * words.size and has_bit(words[at / 64], at % 64)
@@ -88,7 +94,7 @@ pub fn BitString.add_zeros(edit self, count: Size) {
   claim every i in 0..@size { @has(i) == (i < old @size and (old self).has(i)) }
 
   @size += count
-  @words.grow_to(@size / 64 + 2, 0)
+  @words.grow_to(words_for(@size), 0)
 }
 
 // Keeps just the first `size` bits. The words that held the rest become spare room.
@@ -101,20 +107,23 @@ pub fn BitString.truncate(edit self, size: Size) {
   @size = size
 }
 
-pub spec fn BitString.spare_bytes(self) -> Int { 8 * (@words.size - (@size / 64 + 2)) }
+pub spec fn BitString.spare_bytes(self) -> Int { 8 * (@words.size - fewest_words(@size)) }
 
-// Gives back the spare room. If more bits are expected, it keeps up to 1% for them.
-pub fn BitString.trim(edit self, expects_more: Bool) {
+pub spec fn BitString.is_trimmed(self, keeps_spare_room: Bool) -> Bool {
+  spare_room.is_within_limit(@spare_bytes(), @size) and (keeps_spare_room or @spare_bytes() == 0)
+}
+
+// Gives back the spare room, or all but a little.
+pub fn BitString.trim(edit self, keeps_spare_room: Bool) {
   claim @size == old @size and every i in 0..@size { @has(i) == (old self).has(i) }
-  claim 0 <= 800 * @spare_bytes() <= if expects_more { @size } else { 0 }
+  claim @is_trimmed(keeps_spare_room)
 
   // Trimming copies all the words, so it's put off while some room is left, within the limit. Then
   // the list hasn't grown since it was last trimmed, and has no capacity beyond its size.
-  needed = @size / 64 + 2
-  if expects_more and 0 < @words.size - needed <= @size / 64 / 100 { return }
+  needed = words_for(@size)
+  if keeps_spare_room and 0 < @words.size - needed <= spare_room.most_words(@size) { return }
 
-  // The new room is less than the limit, since cutting the last values again can free some more.
-  wanted = needed + (if expects_more { @size / 64 / 128 } else { 0 })
+  wanted = needed + (if keeps_spare_room { spare_room.new_words(@size) } else { 0 })
   @words.truncate(wanted)
   @words.grow_to(wanted, 0)
   @words.shrink_to_fit()

@@ -99,16 +99,16 @@ test "truncating leaves only zeros to grow into" {
 
 // A full list asks the heap for as much again when it grows. One with spare room asks for nothing.
 test "trimming keeps just the room that it reports" {
-  expects_more = each(false, true)
+  keeps_spare_room = each(false, true)
   var bits = BitString.new()
   for (kept, added) in [(0, 640_000), (640_000, 1), (639_000, 0), (300_000, 64), (1000, 100_000)] {
     bits.truncate(kept)
     bits.add_zeros(added)
-    bits.trim(expects_more)
+    bits.trim(keeps_spare_room)
   }
 
   spare_words = bits.words.size - (bits.size / 64 + 2)
-  expect spare_words == if expects_more { 12 } else { 0 }
+  expect spare_words == if keeps_spare_room { 12 } else { 0 }
   expect sim.bytes_allocated(() => bits.add_zeros(64 * spare_words)) == 0
   expect sim.bytes_allocated(() => bits.add_zeros(64)) >= bits.size / 8
 }

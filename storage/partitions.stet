@@ -362,24 +362,24 @@ pub inline fn distance(low: Int, high: Int) -> u64 {
   u64.wrap(high) -% u64.wrap(low)
 }
 
-// Gives back the spare room, apart from a little among the bits if more values are expected.
-pub fn Partitions.trim(edit self, expects_more: Bool) {
-  claim @is_trimmed_from(old self, expects_more)
+// Gives back the spare room, or all but a little among the bits.
+pub fn Partitions.trim(edit self, keeps_spare_room: Bool) {
+  claim @is_trimmed_from(old self, keeps_spare_room)
 
   spec before = @bits
   @headers.shrink_to_fit()
-  @bits.trim(expects_more)
+  @bits.trim(keeps_spare_room)
   prove every partition in @opened { partition.is_in(@bits) } by {
     later_bits_leave_it_alone(partition, before, @bits)
   }
 }
 
 // Whether only the spare room has changed, and that's within its limit.
-pub spec fn Partitions.is_trimmed_from(self, before: Partitions, expects_more: Bool) -> Bool {
+pub spec fn Partitions.is_trimmed_from(self, before: Partitions, keeps_spare_room: Bool) -> Bool {
   @values == before.values
     and identical(@opened, before.opened)
     and @bits.bytes() == before.bits.bytes()
-    and 0 <= 800 * @bits.spare_bytes() <= if expects_more { @bits.size } else { 0 }
+    and @bits.is_trimmed(keeps_spare_room)
 }
 
 pub fn Partitions.size_in_bytes(self) -> Int {
