@@ -7,7 +7,8 @@
 // Density changes either at once, at an *edge*, or gradually, on a *slope*.
 
 import ./forms { Shape, max_count, smallest_encoding }
-import ./partitions { distance, header_bytes }
+import ./ints { distance }
+import ./partitions { header_bytes }
 
 const grid_spacing = 64
 

@@ -1,7 +1,7 @@
 // Narrows a search of some sorted keys to a few of them, with a single lookup.
 
 import ./forms { is_rising }
-import ./partitions { distance }
+import ./ints { distance }
 
 // Keys that are evenly spread fall this many to a bucket, or up to twice as many.
 const keys_per_bucket = 2

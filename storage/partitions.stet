@@ -11,6 +11,7 @@ import ./bit_string { BitString, Width, count_steps, counts_rise, lowest_bits }
 import ./forms {
   Count, Encoding, Form, Shape, bits_for, is_rising, is_smallest, max_count, smallest_encoding,
 }
+import ./ints { distance }
 
 // A search of the marks starts from the nearest of these ranks, whose positions are in the header.
 const landmark_spacing = 256
@@ -220,11 +221,13 @@ pub fn Partitions.truncate(edit self, number: Size, size: Size) {
   @values = proof_only(@values[..size])
 }
 
-// Runs take no memory, so nothing else limits how many values there are.
-pub fn Partitions.has_room_for(self, count: Size) -> Bool { @size + count <= 1 << 56 }
+// The most values in a sequence. Runs take no memory, so only the range of a Size limits them.
+const max_size = 1 << 56
+
+pub fn Partitions.has_room_for(self, count: Size) -> Bool { @size + count <= max_size }
 
 pub fn too_many_values(count: Int) -> never {
-  proved require count > 1 << 56
+  proved require count > Size.largest()
 
   panic("a sequence can't hold {count} values, which is more than 2^56")
 }
@@ -353,13 +356,6 @@ pub fn read_values(
 
 inline fn low_width_of(form: Form) -> Width {
   if form is :elias_fano(width) { width } else { 0 }
-}
-
-// Returns how far one Int is above another, which may be too far for an Int.
-pub inline fn distance(low: Int, high: Int) -> u64 {
-  claim if low <= high { result == high - low }
-
-  u64.wrap(high) -% u64.wrap(low)
 }
 
 // Gives back the spare room, or all but a little among the bits.
