@@ -4,6 +4,7 @@
 // the code that finds it. Here both are called the partition's marks. A value's rank is its index
 // within the partition, and its position is where its one is among the marks.
 
+part partitions/reading, partitions/searching
 part proofs/layout, proofs/marks, proofs/loading, proofs/seeking, proofs/stepping
 
 import masks
@@ -65,10 +66,6 @@ pub data Partition {
 
 // Where a value is within its partition. A run has no marks, so there the position is the rank.
 pub data Spot { rank: Size, position: Size }
-
-// The ones that haven't been visited yet among the 64 marks from a position. Keeping them saves a
-// load for each value that's read in order.
-pub data MarksAhead { position: Size = 0, word: u64 = 0 }
 
 // The first offset is always 0, so its one is the first mark.
 pub const first_spot = Spot { rank: 0, position: 0 }
@@ -410,305 +407,4 @@ pub inline fn Partitions.open(self, number: Size) -> Partition {
     landmarks,
     values: proof_only(@opened[number].values),
   }
-}
-
-pub inline fn Partition.spot_of_rank(self, bits: BitString, rank: Size) -> Spot {
-  proved require @is_in(bits) and rank < @count
-  claim result.rank == rank and @has_spot(result)
-  claim never panics
-
-  if @form is :run { return Spot { rank, position: rank } }
-
-  passed = rank / landmark_spacing
-  landmark = if passed == 0 { 0 } else { Int(@landmarks[passed - 1]) }
-  proof mark_of_rank(self, bits, passed * landmark_spacing)
-  at = bits.find_one(@marks_at + landmark, rank % landmark_spacing)
-  proof only_mark_of_rank(self, bits, rank, at)
-  Spot { rank, position: at - @marks_at }
-}
-
-// Whether `ahead` is empty, or has the ones that come next after a spot.
-pub spec fn Partition.is_ahead_of(self, bits: BitString, ahead: MarksAhead, spot: Spot) -> Bool {
-  opaque
-
-  ahead.word == 0
-    or ahead.position <= spot.position and every k in 0..64 {
-      has_bit(ahead.word, k)
-        == (ahead.position + k > spot.position and bits.has(@marks_at + ahead.position + k))
-    }
-}
-
-pub inline fn Partition.spot_after(
-  self,
-  bits: BitString,
-  spot: Spot,
-  edit ahead: MarksAhead,
-) -> Spot {
-  proved require @is_in(bits) and @has_spot(spot) and spot.rank + 1 < @count
-  proved require @form is :run or @is_ahead_of(bits, ahead, spot)
-  claim result.rank == spot.rank + 1 and @has_spot(result)
-  claim @form is :run or @is_ahead_of(bits, ahead, result)
-  claim never panics
-
-  rank = spot.rank + 1
-  if @form is :run { return Spot { rank, position: rank } }
-
-  proof mark_of_rank(self, bits, spot.rank)
-  if ahead.word == 0 {
-    at = bits.next_one(@marks_at + spot.position + 1)
-    ahead = MarksAhead { position: at - @marks_at, word: bits.window(at) }
-    proof window_starts_with_next_mark(self, bits, spot, ahead)
-  } else {
-    proof next_mark_is_ahead(self, bits, spot, ahead)
-  }
-
-  position = ahead.position + ahead.word.trailing_zeros()
-  proof clearing_moves_ahead(self, bits, ahead, Spot { rank, position })
-  ahead.word = masks.clear_first_set_bit(ahead.word)
-  Spot { rank, position }
-}
-
-inline fn Partition.spot_before(self, bits: BitString, spot: Spot) -> Spot {
-  proved require @is_in(bits) and @has_spot(spot) and spot.rank > 0
-  claim result.rank == spot.rank - 1 and @has_spot(result)
-  claim never panics
-
-  rank = spot.rank - 1
-  if @form is :run { return Spot { rank, position: rank } }
-
-  proof mark_of_rank(self, bits, spot.rank)
-  at = bits.previous_one(@marks_at + spot.position)
-  proof only_mark_of_rank(self, bits, rank, at)
-  Spot { rank, position: at - @marks_at }
-}
-
-inline fn Partition.last_spot(self, bits: ProofOnly<BitString>) -> Spot {
-  proved require @is_in(bits)
-  claim result.rank == @count - 1 and @has_spot(result)
-  claim never panics
-
-  rank = @count - 1
-  Spot { rank, position: if @form is :run { rank } else { @end_at - @marks_at - 1 } }
-}
-
-pub inline fn Partition.value_at(self, bits: BitString, spot: Spot) -> Int {
-  proved require @is_in(bits) and @has_spot(spot)
-  claim result == @values[spot.rank]
-  claim never panics
-
-  proof position_gives_offset(self, bits, spot.rank)
-  proof halves_join(@offset_of(spot.rank), @low_width)
-  offset = if @form is :elias_fano(_) {
-    (u64(spot.position - spot.rank) <<% @low_width) | @low_bits(bits, spot.rank)
-  } else {
-    u64(spot.position)
-  }
-
-  // This undoes `distance`.
-  @first +% Int.wrap(offset)
-}
-
-inline fn Partition.low_bits(self, bits: BitString, rank: Size) -> u64 {
-  proved require @is_in(bits) and @form is :elias_fano(_) and rank < @count
-  claim result == lowest_bits(@offset_of(rank), @low_width)
-  claim never panics
-
-  proof low_bits_are_stored(self, bits, rank)
-  bits.field(@lows_at + rank * @low_width, @low_width)
-}
-
-// Whether a rank is that of the first value at or above the target, or is the count if there's
-// none.
-pub spec fn Partition.is_successor(self, rank: Int, target: Int) -> Bool {
-  0 < rank <= @values.size
-    and @values[rank - 1] < target
-    and (rank == @values.size or @values[rank] >= target)
-}
-
-// Whether a search can start from a spot.
-pub spec fn Partition.can_seek(self, bits: BitString, below: Spot, target: Int) -> Bool {
-  @is_in(bits) and @has_spot(below) and below.rank < @values.size and @values[below.rank] < target
-}
-
-// Finds the first value at or above the target, or none if this partition has no such value. The
-// search starts from a spot whose value is below the target.
-pub inline fn Partition.seek(self, bits: BitString, below: Spot, target: Int) -> Spot? {
-  proved require @can_seek(bits, below, target)
-  claim @is_successor(result?.rank else @count, target)
-  claim if result is some(spot) { @has_spot(spot) }
-  claim never panics
-
-  offset = distance(@first, target)
-  match @form {
-    :run => if offset < @count { Spot { rank: Int(offset), position: Int(offset) } } else { none }
-    :bitmap => @seek_in_bitmap(bits, below, offset)
-    :elias_fano(_) => @seek_in_elias_fano(bits, below, offset)
-  }
-}
-
-// Finds the last value at or below the target. The search starts from a spot that has such a value.
-pub inline fn Partition.seek_predecessor(self, bits: BitString, from: Spot, target: Int) -> Spot {
-  proved require @can_seek(bits, from, target + 1)
-  claim @has_spot(result) and @is_successor(result.rank + 1, target + 1)
-  claim never panics
-
-  if target < Int.max_value() and @seek(bits, from, target + 1) is some(above) {
-    @spot_before(bits, above)
-  } else {
-    @last_spot(proof_only(bits))
-  }
-}
-
-inline fn Partition.seek_in_bitmap(self, bits: BitString, below: Spot, offset: u64) -> Spot? {
-  proved require @form is :bitmap and @can_seek(bits, below, @first + offset)
-  claim @is_successor(result?.rank else @count, @first + offset)
-  claim if result is some(spot) { @has_spot(spot) }
-  claim never panics
-
-  proof has_a_one_for_each_value(self, bits)
-  if offset >= @end_at - @marks_at { return none }
-
-  wanted = Int(offset)
-  proof position_gives_offset(self, bits, below.rank)
-  near = @last_landmark(proof_only(bits), below, spot => spot.position <= wanted)
-  proof mark_of_rank(self, bits, near.rank)
-  rank = near.rank + bits.count_ones(@marks_at + near.position, @marks_at + wanted)
-  proof ones_give_successor(self, bits, wanted)
-  at = bits.next_one(@marks_at + wanted)
-  proof only_mark_of_rank(self, bits, rank, at)
-  Spot { rank, position: at - @marks_at }
-}
-
-// The high bits of a value are the number of zeros before its one, so the values that share the
-// target's high bits are side by side. It finds them, and then searches their low bits by halves.
-inline fn Partition.seek_in_elias_fano(self, bits: BitString, below: Spot, offset: u64) -> Spot? {
-  proved require @form is :elias_fano(_) and @can_seek(bits, below, @first + offset)
-  claim @is_successor(result?.rank else @count, @first + offset)
-  claim if result is some(spot) { @has_spot(spot) }
-  claim never panics
-
-  proof has_a_one_for_each_value(self, bits)
-  proof halves_compare(self, bits, @count - 1, offset)
-  highest = @end_at - @marks_at - @count
-  if offset >> @low_width > highest { return none }
-
-  high = Int(offset >> @low_width)
-  proof halves_compare(self, bits, below.rank, offset)
-  (start, end) = @find_group(bits, below, high)
-  proof group_has_its_values(self, bits, start, end, high)
-  proof if start > high { halves_compare(self, bits, start - high - 1, offset) }
-  proof if end - high < @count { halves_compare(self, bits, end - high, offset) }
-  rank = @search_low_bits(bits, start - high, end - start, offset)
-  if rank == @count { return none }
-
-  proof group_has_no_zeros(self, bits, start, end, high, rank + high)
-  at = bits.next_one(@marks_at + rank + high)
-  proof only_mark_of_rank(self, bits, rank, at)
-  Spot { rank, position: at - @marks_at }
-}
-
-// Returns the positions at which the marks of the values with these high bits start and end. It may
-// leave out those before `below`.
-inline fn Partition.find_group(self, bits: BitString, below: Spot, high: Int) -> (Int, Int) {
-  proved require @is_in(bits) and @form is :elias_fano(_) and @has_spot(below)
-  proved require below.position - below.rank <= high <= @mark_count() - @count
-  claim @is_group(bits, result.0, result.1, high)
-  claim result.0 == below.position and result.0 - high == below.rank
-    or result.0 > 0 and not bits.has(@marks_at + result.0 - 1)
-  claim never panics
-
-  proof has_a_one_for_each_value(self, bits)
-  highest = @end_at - @marks_at - @count
-  near = @last_landmark(proof_only(bits), below, spot => spot.position - spot.rank < high)
-  proof mark_of_rank(self, bits, near.rank)
-  proof positions_rise(self, bits, 0, near.rank)
-  proof has_landmarks(self, bits)
-  zeros_left = high - (near.position - near.rank)
-
-  // The low bits are probably in another cache line, so ask for them while the marks are searched.
-  bits.prefetch(@lows_at + (near.rank + zeros_left * @count / (highest + 1)) * @low_width)
-
-  group_at = if zeros_left == 0 {
-    @marks_at + near.position
-  } else {
-    bits.find_zero(@marks_at + near.position, zeros_left - 1) + 1
-  }
-
-  proof count_steps(bits, max(group_at - 1, 0))
-  proof counts_rise(bits, @end_at, group_at - 1)
-
-  // No zero follows the last group, so looking for one would run on into the next partition.
-  group_end_at = if high == highest { @end_at } else { bits.next_zero(group_at) }
-  proof counts_rise(bits, @end_at, group_end_at)
-  (group_at - @marks_at, group_end_at - @marks_at)
-}
-
-// Returns the first of `count` ranks from `start` whose low bits aren't below the offset's.
-inline fn Partition.search_low_bits(
-  self,
-  bits: BitString,
-  start: Int,
-  count: Int,
-  offset: u64,
-) -> Int {
-  spec target = @first + offset
-  proved require @is_in(bits) and @form is :elias_fano(_) and @values.size == @count
-  proved require 0 <= start <= start + count <= @count
-  proved require every rank in start..start + count { @high_of(rank) == offset >> @low_width }
-  claim start <= result <= start + count
-  claim result == start or @values[result - 1] < target
-  claim result == start + count or @values[result] >= target
-  claim never panics
-  claim terminates
-
-  var rank = start, left = count
-  low = lowest_bits(offset, @low_width)
-  while left > 0 {
-    invariant start <= rank <= rank + left <= start + count
-
-    // The values before `rank` are too low, and those from `rank + left` on aren't.
-    invariant rank == start or @values[rank - 1] < target
-    invariant rank + left == start + count or @values[rank + left] >= target
-    decreases left
-
-    proof halves_compare(self, bits, rank + left / 2, offset)
-    is_below = @low_bits(bits, rank + left / 2) < low
-    rank += Int(is_below) * (left / 2 + 1)
-    left = (left - Int(is_below)) / 2
-  }
-
-  rank
-}
-
-// Returns the last landmark that passes a test, or `earliest` if that's later or none passes.
-inline fn Partition.last_landmark(
-  self,
-  bits: ProofOnly<BitString>,
-  earliest: Spot,
-  passes: fn(Spot) -> Bool,
-) -> Spot {
-  proved require @is_in(bits) and @form is not :run and @has_spot(earliest)
-  proved require every i in 1..=landmark_count {
-    not passes(Spot { rank: i * landmark_spacing, position: no_landmark })
-  }
-
-  claim @has_spot(result) and (result == earliest or passes(result))
-
-  var rank = earliest.rank, position = earliest.position
-  for i in 0..landmark_count {
-    // Ranks and positions rise together, so the two maximums come from the same spot.
-    invariant @has_spot(Spot { rank, position })
-
-    spot = Spot { rank: (i + 1) * landmark_spacing, position: @landmarks[i] }
-    proof if spot.rank < @count {
-      positions_rise(self, bits, rank, spot.rank)
-      positions_rise(self, bits, spot.rank, rank)
-    }
-
-    is_nearer = Int(passes(spot))
-    rank = max(rank, is_nearer * spot.rank)
-    position = max(position, is_nearer * spot.position)
-  }
-
-  Spot { rank, position }
 }
