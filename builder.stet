@@ -80,7 +80,7 @@ fn Sequence.settled_part(self) -> (Size, Size) {
       and horizon <= size <= @size()
 
     Partition { start, count, .. } = @partitions.open(number - 1)
-    proof partitions.has_sizes(@partitions.opened[number - 1], @partitions.bits)
+    proof partitions.stored_is_well_formed(@partitions.opened[number - 1], @partitions.bits)
 
     // Only a run is this long. Its end is enough to be cut as a run again, and joined back on.
     if count > max_count { return (number, size - max_count) }

@@ -235,9 +235,9 @@ pub fn Sequence.layout(self) -> List<PartitionInfo> {
   }
 
   prove every partition in @partitions.opened {
-    partition.has_sizes() and partition.lows_at <= partition.end_at
+    partition.is_well_formed() and partition.lows_at <= partition.end_at
   } by {
-    partitions.has_sizes(partition, @partitions.bits)
+    partitions.stored_is_well_formed(partition, @partitions.bits)
   }
 
   List.filled_by(@partitions.headers.size, number => {

@@ -106,7 +106,7 @@ pub inline fn Partitions.open(self, number: Size) -> Partition {
   claim identical(result, @opened[number])
   claim never panics
 
-  proof has_sizes(@opened[number], @bits)
+  proof stored_is_well_formed(@opened[number], @bits)
   Header { first, start, bits_at, landmarks, form } = @headers[number]
   (end, end_at) = if @headers.get(number + 1) is some(next) {
     (next.start, next.bits_at)

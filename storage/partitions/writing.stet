@@ -81,7 +81,7 @@ pub fn Partitions.add_run(edit self, first: Int, count: Size) {
     spec last = @opened[@opened.size - 1]
     spec longer = Partition { ..last, count: last.count + count, values: last.values + values }
 
-    proof has_sizes(last, @bits)
+    proof stored_is_well_formed(last, @bits)
     proof runs_join(last, @bits, values, longer)
     @opened = proof_only(@opened.with_item_at(@opened.size - 1, longer))
   } else {

@@ -42,14 +42,16 @@ pub spec fn Partition.is_part_of(self, values: [Int]) -> Bool {
 pub spec fn Partition.is_in(self, bits: BitString) -> Bool {
   opaque
 
-  @has_sizes()
+  @is_well_formed()
     and @end_at <= bits.size
     and (@form is :run
       or are_written(bits, @lows_at, @form, @values, @count)
         and are_landmarks(@landmarks, @form, @values, @count))
 }
 
-pub spec fn Partition.has_sizes(self) -> Bool {
+// Whether a partition's values rise, its form is the one that's chosen for them, and its first
+// value, count and places among the bits all agree with those. It says nothing of the bits.
+pub spec fn Partition.is_well_formed(self) -> Bool {
   @count > 0
     and @values.size == @count
     and @first == @values[0]
@@ -121,9 +123,10 @@ spec fn are_landmarks(
   }
 }
 
-pub proof fn has_sizes(partition: Partition, bits: BitString) {
+// `is_in` is opaque, so this gives a proof the part of it that doesn't read the bits.
+pub proof fn stored_is_well_formed(partition: Partition, bits: BitString) {
   require partition.is_in(bits)
-  claim partition.has_sizes() and partition.marks_at <= partition.end_at <= bits.size
+  claim partition.is_well_formed() and partition.marks_at <= partition.end_at <= bits.size
 }
 
 // A value's low bits and its mark are both inside its partition, and the last mark ends it.
@@ -224,7 +227,7 @@ spec fn first_partitions(opened: [Partition], number: Int, size: Size) -> [Parti
 proof fn partitions_rise(partitions: Partitions) {
   spec opened = partitions.opened
   claim every partition in opened {
-    partition.has_sizes() and partition.lows_at <= partition.end_at <= partitions.bits.size
+    partition.is_well_formed() and partition.lows_at <= partition.end_at <= partitions.bits.size
   }
 
   claim every j in 0..opened.size {

@@ -60,7 +60,7 @@ proof fn mark_gives_offset(partition: Partition, bits: BitString, rank: Int, hig
   claim (high <<% width) | lowest_bits(offset, width) == offset and offset >> width == high
   claim partition.values.get(rank) == partition.first + offset
 
-  has_sizes(partition, bits)
+  stored_is_well_formed(partition, bits)
   low_bits_are_stored(partition, bits, rank)
   halves_join(offset, width)
 }
@@ -84,8 +84,8 @@ pub proof fn values_decide_layout(copied: Partitions, original: Partitions, coun
   if count > 0 {
     values_decide_layout(copied, original, count - 1)
     (a, b) = (copied.opened[count - 1], original.opened[count - 1])
-    has_sizes(a, copied.bits)
-    has_sizes(b, original.bits)
+    stored_is_well_formed(a, copied.bits)
+    stored_is_well_formed(b, original.bits)
     forms.run_is_smallest(a.form, a.values)
     forms.run_is_smallest(b.form, b.values)
 
@@ -201,7 +201,7 @@ pub proof fn next_partition_fits(
 
   claim copied.fits_next(original, bits, done, at)
 
-  has_sizes(next, original.bits)
+  stored_is_well_formed(next, original.bits)
   later_bits_leave_it_alone(next, original.bits, bits)
   forms.run_is_smallest(next.form, next.values)
   values_decide_layout(copied, original, done)
