@@ -91,9 +91,6 @@ pub fn Cursor.skip_to(edit self, target: Int) -> Entry? {
   claim every i in old @index..@index { @values()[i] < target }
   claim @index == @values().size or @values()[@index] >= target
   claim never panics
-  claim if (old self).peek() is some(entry) and entry.value >= target {
-    result == entry and @index == entry.index
-  }
 
   if @is_done() or @value >= target { return @peek() }
 
@@ -125,7 +122,11 @@ pub fn Cursor.skip_to_predecessor(edit self, target: Int) -> Entry? {
     @enter_partition(@sequence.partitions_starting_up_to(target) - 1)
   }
 
-  @jump_to(@partition.seek_predecessor(@sequence.partitions.bits, @spot, target))
+  spot = @partition.seek_predecessor(@sequence.partitions.bits, @spot, target)
+
+  // Without this step, the search for a proof can run out in an importer's project.
+  proof partitions.one_partition_has_predecessor(@sequence.partitions, @number, spot.rank, target)
+  @jump_to(spot)
   @peek()
 }
 
@@ -134,7 +135,6 @@ pub fn Cursor.skip_to_predecessor(edit self, target: Int) -> Entry? {
 pub fn Cursor.skip_to_index(edit self, index: Int) -> Entry? {
   claim result == @peek() and @index == max(old @index, min(index, @values().size))
   claim never panics
-  claim if index <= old @index { result == (old self).peek() and @index == old @index }
 
   if index <= @index { return @peek() }
 

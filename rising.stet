@@ -97,7 +97,6 @@ pub fn Sequence.is_empty(self) -> Bool {
 // Returns the value at an index, or none if the index is out of range.
 pub fn Sequence.get(self, index: Int) -> Int? {
   claim result == @values().get(index)
-  claim (result is not none) == (0 <= index < @size())
   claim never panics
 
   if not (0 <= index < @size()) { return none }

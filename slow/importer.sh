@@ -7,15 +7,38 @@ project=$(mktemp -d)
 trap 'rm -rf "$project"' EXIT
 cd "$project"
 stet new . tool empty
-stet add "$package" local/rising
+stet add "$package" local/rising > added.txt 2>&1 || { cat added.txt; exit 1; }
+if grep 'may not terminate' added.txt; then exit 1; fi
 rm -f src/*.tests
 cat > src/main.stet <<'STET'
-import local/rising { Builder, Sequence }
+import local/rising { Builder, Cursor, Entry, Sequence }
 
 fn read_back(values: [Int], index: Int) -> Int? {
   claim if succeeds { result == values.get(index) }
 
   Sequence.of(values).get(index)
+}
+
+fn has_index(sequence: Sequence, index: Int) -> Bool {
+  claim result == (0 <= index < sequence.size())
+
+  sequence.get(index) is not none
+}
+
+fn skip_to(edit cursor: Cursor, target: Int) -> Entry? {
+  claim if (old cursor).peek() is some(entry) and entry.value >= target {
+    result == entry and cursor.index == entry.index
+  }
+
+  cursor.skip_to(target)
+}
+
+fn skip_to_index(edit cursor: Cursor, index: Int) -> Entry? {
+  claim if index <= old cursor.index {
+    result == (old cursor).peek() and cursor.index == old cursor.index
+  }
+
+  cursor.skip_to_index(index)
 }
 
 fn first_from(values: [Int], target: Int) -> Int? {
@@ -57,7 +80,17 @@ fn streamed(first: Int, second: Int) -> Sequence {
   builder.finish()
 }
 
+fn reported_size(sequence: Sequence) -> Int {
+  claim 100 * sequence.spare_bytes() <= result
+
+  sequence.size_in_bytes()
+}
+
 fn main() {
+  sequence = Sequence.of([1, 5])
+  var cursor = sequence.cursor()
+  Console.print("{has_index(sequence, 1)} {reported_size(sequence)}")
+  Console.print("{skip_to(edit cursor, 0) is none} {skip_to_index(edit cursor, 0) is none}")
   Console.print("{read_back([1, 5], 1) else 0} {first_from([1, 5], 2) else 0}")
   Console.print("{record_start([1, 5], 9, 2) else 0}")
   Console.print("{appended(Sequence.of([1, 5]).save(), 9).size()} {streamed(1, 5).size()}")

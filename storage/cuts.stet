@@ -114,6 +114,9 @@ spec fn is_route_to(route: Route, end: Int, candidates: [Candidate]) -> Bool {
 // The first candidate is at the start of the values, and the last is at their end.
 fn find_candidates(values: [Int]) -> List<Candidate> {
   claim are_candidates(result) and result.last()?.at == values.size
+
+  // The claim above says this too, but is too long for `stet add` to see from it that the loop in
+  // `cheapest_route` ends.
   claim every i in 1..result.size { result[i].grid_before < i }
 
   var slope_marks = List.filled(values.size, false)
@@ -228,7 +231,6 @@ inline fn cheapest_route(
   proved require are_candidates(candidates) and are_routes(routes, candidates)
   proved require candidates.get(routes.size) == end and end.at <= values.size
   claim is_route_to(result, routes.size, candidates)
-  claim result.previous < routes.size
 
   var best = Route { bits: Int.max_value(), previous: routes.size - 1 }
   last_best = routes[routes.size - 1].previous

@@ -92,7 +92,7 @@ proof fn ones_count_ranks(partition: Partition, bits: BitString, position: Int) 
 
   decreases position
 
-  if position == 0 {} else {
+  if position > 0 {
     ones_count_ranks(partition, bits, position - 1)
     ones_are_marks(partition, bits, position - 1)
     next = partition.ones_before(bits, position - 1)

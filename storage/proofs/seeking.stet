@@ -90,3 +90,25 @@ proof fn group_has_its_values(
     group_has_no_zeros(partition, bits, start, end, high, partition.position(rank))
   }
 }
+
+// To find the last value at or below a target, it's enough to search the last partition that starts
+// with such a value.
+pub proof fn one_partition_has_predecessor(
+  partitions: Partitions,
+  number: Size,
+  rank: Size,
+  target: Int,
+) {
+  spec headers = partitions.headers
+  spec index = partitions.opened[number].start + rank
+
+  require number < headers.size, partitions.opened[number].is_successor(rank + 1, target + 1)
+  require number + 1 == headers.size or headers[number + 1].first > target
+
+  claim index < partitions.size
+  claim every i, value in partitions.values { (value <= target) == (i <= index) }
+
+  if number + 1 < headers.size { starts_with_its_first(partitions, number + 1) }
+  prove partitions.values[index] <= target
+  prove index + 1 == partitions.size or partitions.values[index + 1] > target
+}
