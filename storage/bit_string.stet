@@ -74,8 +74,6 @@ pub fn BitString.from_bytes(bytes: [u8]) -> BitString {
       byte_of(rest, i) == if i < k { bytes[8 * whole + i] } else { 0 }
     }
 
-    invariant rest >> (8 * k) == 0
-
     proof byte_is_added(rest, k, byte)
     rest |= u64(byte) << (8 * k)
   }
@@ -325,11 +323,11 @@ pub fn BitString.first_ones(self, start: Size, count: Size) -> List<Int>? {
   var found = List<Int>(), at: Int = start
   found.reserve_exact(count)
   while found.size < count {
+    // It has found every one from `start` up to `at`, unless it has enough.
     invariant found.size <= count and start + found.size <= at and @are_first_ones(found, start)
     invariant found.size == count or @ones_before(at) == @ones_before(start) + found.size
     decreases max(@size + 64 - at, 0)
 
-    proof counts_rise(self, max(start, @size), at)
     if at >= @size { return none }
 
     var word = @window(at)

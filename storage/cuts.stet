@@ -125,6 +125,7 @@ fn find_candidates(values: [Int]) -> List<Candidate> {
 
   var candidates = List<Candidate>(), distinct_from: Size = 0, grid_before: Size = 0
   for at, value in values {
+    // The candidates so far are in order, and reach the last place on the grid.
     invariant are_candidates(candidates) and candidates.is_empty() == (at == 0)
     invariant if candidates.last() is some(last) {
       last.at >= (at - 1) / grid_spacing * grid_spacing

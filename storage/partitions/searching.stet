@@ -54,7 +54,6 @@ inline fn Partition.seek_in_bitmap(self, bits: BitString, below: Spot, offset: u
   if offset >= @end_at - @marks_at { return none }
 
   wanted = Int(offset)
-  proof position_gives_offset(self, bits, below.rank)
   near = @last_landmark(proof_only(bits), below, spot => spot.position <= wanted)
   proof mark_of_rank(self, bits, near.rank)
   rank = near.rank + bits.count_ones(@marks_at + near.position, @marks_at + wanted)

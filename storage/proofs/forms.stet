@@ -54,7 +54,6 @@ pub proof fn smallest_has_few_marks(form: Form, values: [Int]) {
   prove bits_for(form, values) <= bits_for(:elias_fano(1), values)
   if form is :elias_fano(width) and width < 63 {
     prove bits_for(form, values) <= bits_for(:elias_fano(width + 1), values)
-    prove u64(span) >> (width + 1) == (u64(span) >> width) / 2 by bits
   }
 }
 

@@ -5,8 +5,6 @@ part of frame
 pub proof fn contents_decide_frame(a: [u8], b: [u8]) {
   require is_frame(a), is_frame(b), contents_of(a) == contents_of(b)
   claim a == b
-
-  little_endian_same(a[size_at..size_check_at], b[size_at..size_check_at])
 }
 
 // After one byte of a frame has changed, no frame of any size starts there.

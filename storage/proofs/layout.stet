@@ -182,9 +182,6 @@ proof fn one_more_is_written(
   claim are_written(after, at, form, values, rank + 1)
 
   marks_fit(form, values, rank)
-  unfold are_written(before, at, form, values, rank)
-  prove every earlier in 0..rank { has_low_bits(after, at, width, values, earlier) }
-
   prove has_low_bits(after, at, width, values, rank)
 }
 

@@ -86,6 +86,8 @@ pub proof fn values_decide_layout(copied: Partitions, original: Partitions, coun
     (a, b) = (copied.opened[count - 1], original.opened[count - 1])
     stored_is_well_formed(a, copied.bits)
     stored_is_well_formed(b, original.bits)
+
+    // They have the same values, so both are runs or neither is.
     forms.run_is_smallest(a.form, a.values)
     forms.run_is_smallest(b.form, b.values)
 

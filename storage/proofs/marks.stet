@@ -35,8 +35,6 @@ proof fn position_gives_offset(partition: Partition, bits: BitString, rank: Int)
 proof fn positions_rise(partition: Partition, bits: BitString, i: Int, j: Int) {
   require partition.is_in(bits), 0 <= i < partition.count, 0 <= j < partition.count
   claim if i <= j { partition.position(j) - partition.position(i) >= j - i }
-
-  if i <= j { position_gives_offset(partition, bits, i) }
 }
 
 proof fn has_landmarks(partition: Partition, bits: BitString) {
@@ -77,8 +75,6 @@ proof fn ones_are_marks(partition: Partition, bits: BitString, position: Int) {
   require partition.is_in(bits), partition.form is not :run, 0 <= position < partition.mark_count()
   claim bits.has(partition.marks_at + position)
     == any rank in 0..partition.count { partition.position(rank) == position }
-
-  unfold partition.is_in(bits)
 }
 
 // The ones before a position are the marks of that many of the first values.

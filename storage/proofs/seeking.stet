@@ -60,7 +60,10 @@ proof fn group_has_no_zeros(
   require partition.is_group(bits, start, end, high), start <= position <= end
   claim partition.zeros_before(bits, position) == high
 
+  // The count of zeros never falls, so it's at least what it was at the start of the group.
   counts_rise(bits, partition.marks_at + start, partition.marks_at + position)
+
+  // And it's at most what it is at the end.
   counts_rise(bits, partition.marks_at + position, partition.marks_at + end)
 }
 
@@ -82,7 +85,6 @@ proof fn group_has_its_values(
     partition.high_of(start - high - 1) < high
   }
 
-  has_a_one_for_each_value(partition, bits)
   ones_count_ranks(partition, bits, start)
   ones_count_ranks(partition, bits, end)
   prove every rank in start - high..end - high { partition.high_of(rank) == high } by {
@@ -107,8 +109,4 @@ pub proof fn one_partition_has_predecessor(
 
   claim index < partitions.size
   claim every i, value in partitions.values { (value <= target) == (i <= index) }
-
-  if number + 1 < headers.size { starts_with_its_first(partitions, number + 1) }
-  prove partitions.values[index] <= target
-  prove index + 1 == partitions.size or partitions.values[index + 1] > target
 }
