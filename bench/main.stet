@@ -11,6 +11,28 @@ const skip_stride = 20
 
 type Pattern = run | dense | sparse | clusters | erratic | repeats
 
+// The columns that are printed, in order. `plain` is the binary search, and `pred` is short for
+// predecessor.
+type Column =
+  | bits
+  | build
+  | get
+  | successor
+  | pred
+  | plain
+  | next
+  | skip_to
+  | skip_pred
+  | save
+  | load
+
+// Some values, and what's asked about them. The indexes and targets are at random places, and the
+// strides are a cursor's targets, in order.
+data Workload { values: List<Int>, indexes: List<Int>, targets: List<Int>, strides: List<Int> }
+
+// What some work returned, and the nanoseconds that it took for each value or call.
+data Timed<T: Owned> { answer: T, ns: F64 }
+
 fn next_gap(pattern: Pattern, edit rng: random.Rng) -> Int {
   match pattern {
     :run => 1
@@ -22,14 +44,7 @@ fn next_gap(pattern: Pattern, edit rng: random.Rng) -> Int {
   }
 }
 
-// Returns the nanoseconds for each of `count` calls, and the work's checksum.
-fn timed<E>(count: Int, work: fn() -> Int fails E) -> (F64, Int) {
-  start = Clock.monotonic()
-  checksum = work()
-  ((Clock.monotonic() - start).float_seconds() * 1e9 / F64(count), checksum)
-}
-
-fn measure(pattern: Pattern, count: Int) -> List<F64> {
+fn Workload.new(pattern: Pattern, count: Int) -> Workload {
   var rng = random.new(1), last = 0
   values = List.filled_by(count, _ => {
     last += next_gap(pattern, edit rng)
@@ -40,70 +55,80 @@ fn measure(pattern: Pattern, count: Int) -> List<F64> {
   targets = indexes.map(index => values[index] - rng.below(2))
   strides =
     List.filled_by(count / skip_stride, i => values[i * skip_stride + rng.below(skip_stride)])
+  Workload { values, indexes, targets, strides }
+}
 
+fn timed<T: Owned, E>(count: Int, work: fn() -> T fails E) -> Timed<T> {
   start = Clock.monotonic()
-  sequence = Sequence.of(values)
-  build = (Clock.monotonic() - start).float_seconds() * 1e9 / F64(count)
+  answer = work()
+  Timed { answer, ns: (Clock.monotonic() - start).float_seconds() * 1e9 / F64(count) }
+}
 
-  (get, got) = timed(query_count, () => indexes.sum(index => (sequence.get(index) else 0) & 1))
-  (search, found) =
-    timed(query_count, () => targets.sum(target => sequence.successor(target)?.index else 0))
-  (plain, expected) =
-    timed(query_count, () => targets.sum(target => values.partition_point(value => value < target)))
-  (predecessor, found_last) =
-    timed(query_count, () => targets.sum(target => sequence.predecessor(target)?.index else -1))
-  (next, scanned) = timed(count, () => {
-    var odd = 0
-    for value in sequence.cursor() { odd += value & 1 }
-    odd
-  })
-
-  (skip, skipped) = timed(strides.size, () => {
-    var cursor = sequence.cursor(), odd = 0
-    for target in strides { odd += (cursor.skip_to(target)?.value else 0) & 1 }
-    odd
-  })
-
-  (skip_to_predecessor, skipped_last) = timed(strides.size, () => {
-    var cursor = sequence.cursor(), odd = 0
-    for target in strides {
-      odd += (cursor.skip_to_predecessor(target)?.value else 0) & 1
-    }
-
-    odd
-  })
-
-  var bytes = List<u8>()
-  (save, _) = timed(count, () => {
-    bytes = sequence.save()
-    bytes.size
-  })
-
-  (load, loaded) = timed(count, () => Sequence.load(bytes).size())
-
-  if loaded != count
-      or got != indexes.sum(index => values[index] & 1)
-      or found != expected
-      or scanned != values.sum(value => value & 1)
-      or skipped != strides.sum(value => value & 1)
-      or found_last != targets.sum(target => values.partition_point(value => value <= target) - 1)
-      or skipped_last != skipped {
-    panic("the sequence disagrees with the plain list")
+// Times work that returns a checksum, which has to be the one that the plain list gives.
+fn Column.checked<E>(self, count: Int, expected: Int, work: fn() -> Int fails E) -> F64 {
+  Timed { answer, ns } = timed(count, work)
+  if answer != expected {
+    panic("the sequence disagrees with the plain list in {@name}")
   }
 
-  [
-    F64(8 * sequence.size_in_bytes()) / F64(count),
-    build,
-    get,
-    search,
-    predecessor,
-    plain,
-    next,
-    skip,
-    skip_to_predecessor,
-    save,
-    load,
-  ]
+  ns
+}
+
+fn Column.measure(self, workload: Workload, built: Timed<Sequence>) -> F64 {
+  Workload { values, indexes, targets, strides } = workload
+  sequence = built.answer
+  match self {
+    :bits => F64(8 * sequence.size_in_bytes()) / F64(values.size)
+    :build => built.ns
+    :get => @checked(indexes.size, indexes.sum(index => values[index] & 1), () => {
+      indexes.sum(index => (sequence.get(index) else 0) & 1)
+    })
+    :successor => @checked(targets.size, workload.sum_of_successors(), () => {
+      targets.sum(target => sequence.successor(target)?.index else 0)
+    })
+    :pred => @checked(targets.size, workload.sum_of_predecessors(), () => {
+      targets.sum(target => sequence.predecessor(target)?.index else -1)
+    })
+    :plain => timed(targets.size, () => workload.sum_of_successors()).ns
+    :next => @checked(values.size, count_odd(values), () => {
+      var odd = 0
+      for value in sequence.cursor() { odd += value & 1 }
+      odd
+    })
+    :skip_to => @checked(strides.size, count_odd(strides), () => {
+      var cursor = sequence.cursor(), odd = 0
+      for target in strides { odd += (cursor.skip_to(target)?.value else 0) & 1 }
+      odd
+    })
+    :skip_pred => @checked(strides.size, count_odd(strides), () => {
+      var cursor = sequence.cursor(), odd = 0
+      for target in strides {
+        odd += (cursor.skip_to_predecessor(target)?.value else 0) & 1
+      }
+
+      odd
+    })
+    :save => timed(values.size, () => sequence.save()).ns
+    :load => {
+      bytes = sequence.save()
+      @checked(values.size, values.size, () => Sequence.load(bytes).size())
+    }
+  }
+}
+
+// These add up the indexes that binary searches of the plain list find.
+fn Workload.sum_of_successors(self) -> Int {
+  @targets.sum(target => @values.partition_point(value => value < target))
+}
+
+fn Workload.sum_of_predecessors(self) -> Int {
+  @targets.sum(target => @values.partition_point(value => value <= target) - 1)
+}
+
+fn count_odd(values: [Int]) -> Int { values.sum(value => value & 1) }
+
+fn print_row(name: Str, cells: [Text]) {
+  Console.print(name.pad_end(10) + cells.map(cell => cell.pad_start(10)).join(""))
 }
 
 fn main() -> u8 {
@@ -112,14 +137,11 @@ fn main() -> u8 {
     Console.print(
       "Bits for each value, and nanoseconds for each call, with {n.with_commas()} values"
     )
-    headings = [
-      "bits", "build", "get", "successor", "pred", "plain", "next", "skip_to", "skip_pred", "save",
-      "load",
-    ]
-    Console.print(" ".repeat(10) + headings.map(heading => heading.pad_start(10)).join(""))
+    print_row("", Column.all.map(column => "{column.name}"))
     for pattern in Pattern.all {
-      cells = measure(pattern, n).map(number => number.to_fixed(2).pad_start(10))
-      Console.print(pattern.name.pad_end(10) + cells.join(""))
+      workload = Workload.new(pattern, n)
+      built = timed(n, () => Sequence.of(workload.values))
+      print_row(pattern.name, Column.all.map(column => column.measure(workload, built).to_fixed(2)))
     }
 
     return 0
