@@ -1,10 +1,12 @@
 # rising
-Stores integers that only go up, such as file offsets or the numbers of matching records, in a few
-bits each. You can read one by its index, find the nearest on either side of a target, or skip through
-them with a cursor, all without unpacking the rest. Any Int can be stored, and repeats keep their
-indexes.
+This is a Stet package for keeping long lists of integers that never go down, such as file offsets or
+the numbers of matching records. It stores each one in a few bits, where a plain list takes 64. You can
+read a value by its index, find the nearest one on either side of a target, or skip through them with a
+cursor, all without unpacking the rest. You can also save a sequence as bytes, and add to it later.
 
-Add it to your project with `stet add DIR local/rising`, where DIR is this folder.
+## Building and reading a sequence
+Add the package to your project with `stet add DIR local/rising`, where DIR is this folder. Then put
+this in src/main.stet, and run it with `stet run`. The comments show what it prints.
 
 ```stet
 import local/rising { Builder }
@@ -24,7 +26,9 @@ fn main() {
 }
 ```
 
-demo/main.stet is a longer program, which indexes a log and intersects two lists of records.
+Indexes count from 0, and repeated values keep theirs. Any Int can be stored, so only a u64 from 2^63
+up has to be shifted into range first. demo/main.stet is a longer program, which indexes a log and
+intersects two lists of records.
 
 | Call | What it does |
 |-|-|
@@ -69,23 +73,16 @@ A cursor never goes back. If it has already passed a hit's record, because the h
 you've read on, the skip still returns that record, in the time of a `predecessor`. The cursor's `index`
 is then beyond the record's, and reading on starts from the cursor. Use `get` to read from the record.
 
-## Saving, loading and carrying on
-A sequence is saved as bytes, which you store, so the package needs no permissions. This program
-does, and `stet check` says what to add to its package.stet.
+## Saving and loading
+A sequence is saved as bytes, and you choose where to store them, so the package needs no permissions.
 
 ```stet
-import io
 import local/rising { Sequence }
 
 fn main() {
-  io.save("offsets.bin", Sequence.of([0, 40, 40, 95, 4096]).save())
-
-  // Later, when the log has grown. The load fails if the file is cut short or damaged.
-  var builder = Sequence.load(io.read("offsets.bin")).into_builder()
-  builder.push(5000)  // This would fail below 4096.
-  offsets = builder.finish()
-  io.save("offsets.bin", offsets.save())
-  Console.print("{offsets.size()} values")  // 6 values
+  bytes = Sequence.of([0, 40, 40, 95, 4096]).save()
+  offsets = Sequence.load(bytes)  // This fails if the bytes are cut short or damaged.
+  Console.print("{offsets.size()} values in {bytes.size} bytes")  // 5 values in 27 bytes
 }
 ```
 
@@ -94,7 +91,6 @@ fn main() {
 | `save()` | Returns the bytes, which are the same on any machine. FORMAT.md describes them, and every later release will load them. |
 | `Sequence.load(bytes)` | Loads bytes that hold exactly one sequence. |
 | `Sequence.load_at(bytes, offset)` | Loads the sequence that starts at an offset, and returns `Loaded { sequence, end }`. If you keep sequences end to end, the next one starts at `end`. |
-| `into_builder()` | Returns a builder that acts as if it had been given all the values. It uses the sequence up, or a copy if you use the sequence again. |
 
 | A load fails with a `LoadError` | When |
 |-|-|
@@ -109,16 +105,49 @@ The checksums only catch accidents. Forged bytes may load, and then they're a so
 forger's values. That can be a run of 2^56, so look at `size()` before you list or add to one that you
 don't trust.
 
-## Size and speed
-The values are cut into partitions where their density changes. Each partition has a 32-byte header,
-and takes the smallest of three forms:
+## Carrying on
+A sequence can't be changed, but you can carry on from it, whether it was built or loaded.
+`into_builder()` returns a builder that acts as if it had been given all the values. It uses the
+sequence up, or a copy if you use the sequence again.
+
+```stet
+import local/rising { Sequence }
+
+fn main() {
+  var builder = Sequence.of([0, 40, 40, 95, 4096]).into_builder()
+  builder.push(5000)  // This would fail below 4096.
+  Console.print("{builder.finish().size()} values")  // 6 values
+}
+```
+
+Each round unpacks the last 11,264 values at most, so that they can be packed again with those that
+follow. That's what keeps a sequence small as it grows. With evenly spread values, carrying on and
+finishing take about 0.1 ms, plus 25 ns for each partition (see Size), however many bytes the earlier
+values take.
+
+That's an average over many rounds. A sequence that's been carried on keeps up to 1% of spare room,
+which `size_in_bytes()` counts and `save` leaves out. The first round after a build or a load copies
+the whole sequence to make that room, and so does each round that fills it. That comes once in every
+0.8% of growth, and averages about 100 ns for each new byte.
+
+## Size
+The values are cut into partitions where their density changes. Each partition has a 32-byte header
+and up to 8 bytes of the lookup tables that find it, and takes the smallest of three forms:
 - A **run** of consecutive values takes no bits, and can be of any length.
 - A **bitmap** takes a bit for each number from its first value to its last.
 - **Elias-Fano** packs the values' low bits side by side, and writes their high bits as gaps in a bit
-  string. That's about 2 + log2(mean gap) bits a value. It's the only form that can hold a repeat.
+  string. That's about 2 + log2(mean gap) bits a value. It's the only form that can hold a repeat, so
+  a long stretch of one repeated value takes about 1.3 bits a value.
 
 The last two hold up to 1,024 values, so a read scans only a few words once its partition is found.
 
+Saved bytes are never more than `size_in_bytes()`, and up to three values between 0 and a million take
+at most 32.
+
+A sequence holds at most 2^56 values. A builder that's given more panics, in a later `push` or in
+`finish`. The values that it carried on from count too.
+
+## Peak memory
 Memory briefly peaks above the size of the sequence. The example is 100 million values that are 1,000
 apart, which take 153 MB, or 150 MB when they're saved.
 
@@ -133,7 +162,8 @@ reaches 128 KB (131,072 bytes) after 8,192 values, and is kept until `finish`, h
 So 5,000 open builders with 20,000 values each take about 660 MB, even if their finished sequences
 come to 0.4 MB.
 
-The next table is from bench/main.stet, with 10 million values on one core of a Xeon server. The bits
+## Speed
+This table is from bench/main.stet, with 10 million values on one core of a Xeon server. The bits
 include headers, and the rest are nanoseconds for each value or call. `get` and the searches are at
 random places, and each skip's target is about 20 values after the last. A plain list takes 64 bits a
 value, and about 110 ns for a binary search.
@@ -147,19 +177,9 @@ value, and about 110 ns for a binary search.
 | Of every scale up to 2^23 | 20.6 | 58 | 95 | 190 | 230 | 5.3 | 76 | 77 | 0.9 | 12 |
 | About 3,000 copies of each value | 1.4 | 14 | 55 | 35 | 45 | 5.1 | 2 | 10 | 0.04 | 8 |
 
-Saved bytes are never more than `size_in_bytes()`, and up to three values between 0 and a million take
-at most 32. Saving copies the bits once. Loading trusts none of them, so it unpacks each partition and
-packs it again. Neither walks through a run, which takes the same time however long it is. A list of
-three values saves in about 35 ns, and loads in about 240.
-
-Carrying on unpacks the last 11,264 values at most, so that they can be cut again with those that
-follow. That's what keeps a sequence small as it grows. With evenly spread values, carrying on and
-finishing take about 0.1 ms, plus 25 ns for each partition, however many bytes the earlier values take.
-
-That's an average over many rounds. A sequence that's been carried on keeps up to 1% of spare room,
-which `size_in_bytes()` counts and `save` leaves out. The first round after a build or a load copies
-the whole sequence to make that room, and so does each round that fills it. That comes once in every
-0.8% of growth, and averages about 100 ns for each new byte.
+Saving copies the bits once. Loading trusts none of them, so it unpacks each partition and packs it
+again. Neither walks through a run, which takes the same time however long it is. A list of three
+values saves in about 35 ns, and loads in about 240.
 
 ## What's proved
 These hold for every input, down to the bits that are written and read.
@@ -202,20 +222,23 @@ Your own claims can build on these, through `values()` on a Sequence, a Builder 
 call are in saving.stet.
 
 ## What's checked at run time
-`push` or `finish` panics if a builder has more than 2^56 values. Each load encodes what it has built,
-and refuses the bytes unless they're the same. That's how it finds a form that isn't the smallest.
+A builder checks the limit of 2^56 values. Each load encodes what it has built, and refuses the bytes
+unless they're the same. That's how it finds a form that isn't the smallest.
 
 A build keeps some other guards, which are proved never to fail. `stet add` reports that panic, and also
 3 guards that it doesn't name and calls unproved. `stet prove` finds no guard in the package that's
 unproved.
 
 ## What's only tested
+These hold for the inputs that the tests try, and aren't proved for others.
 - That dense and sparse stretches each stay small, which depends on where the cuts fall. The proofs
   would allow any cuts that are at most 1,024 values apart. The cuts come from a quick search and may
   not be the best. They're within 5% of the best on a sample of every pair of twelve densities, and
   within 10% on generated bursts of up to 1,025 values, with jumps of every scale between them.
   They're also within 10% on generated dense stretches with gaps between them that widen, narrow or
   both, by a fixed step or by a factor of up to 2.5, with and without jitter. Other input may do worse.
+  "Within 5% of the best" and "within 10% of the best" count the bits and 32 bytes a partition, and not
+  the lookup tables. So `size_in_bytes()` can be further from its best where partitions are short.
 - That a sequence stays small as it grows in small steps. It's within 5% of one that's built in one go
   for each of twelve densities, and within 10% on generated bursts and gradual gaps. That a continued
   run stays one run depends on the cuts too.
@@ -234,3 +257,14 @@ unproved.
 
 The tests also compare `get`, both searches and cursors with a plain list, on generated values of many
 densities, at both ends of Int and on a stream of 20 million that's saved, loaded and carried on.
+
+## Working on the package
+`stet test` runs the tests, and `stet prove` proves the claims. A change has to pass
+`stet prove --thorough`, and then `stet test --thorough --scripts`.
+
+| Folder | What it holds |
+|-|-|
+| tests/ | These tests use the package as a caller does. The modules in storage/ have their own tests beside them. |
+| test/ | These programs check and time sequences of 20 million values. `stet test --scripts` runs them. |
+| bench/ | This program prints the figures under Speed. Run `stet build bench/main.stet -o tmp/bench`, and then `tmp/bench`. |
+| slow/ | importer.sh proves claims from a project that imports the package. It takes a minute or two, so run it by hand, with `sh slow/importer.sh`, after you change a claim or a proof. |
